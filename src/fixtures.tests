@@ -1,0 +1,24 @@
+// People and chores for the tests of several modules.
+import ./chores { Chore, Job, Kind }
+import ./people { Person }
+import ./week { HomeHours, Schedule }
+
+// Returns someone who is always home, apart from these hours of the week.
+pub fn person(name: Str, away: [Int] = []) -> Person {
+  var home = HomeHours { is_home: [true; week.hours_in_week] }
+  for hour in away { home.is_home[hour] = false }
+  Person { name, home }
+}
+
+pub fn monday_job(kind: Kind, title: Str, hour: Int, minutes: Int = 60) -> Job {
+  Job(kind, title, Schedule { days: [:monday], start: hour * 60, minutes })
+}
+
+pub fn monday_chore(title: Str, hour: Int, minutes: Int = 60) -> Chore {
+  Chore { jobs: [monday_job(:doing, title, hour, minutes)] }
+}
+
+// Monday's dinner takes an hour from 19:00, and its shopping takes half an hour from 10:00.
+pub fn dinner_with_shopping() -> Chore {
+  Chore { jobs: [monday_job(:doing, "Dinner", 19), monday_job(:shopping, "Okra", 10, 30)] }
+}

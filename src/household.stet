@@ -1,0 +1,135 @@
+// The family, its chores, and who owns each. This module knows nothing of screens or files.
+import ./chores { Chore, ChoreId, fits }
+import ./people { Person, PersonId }
+import ./week { Hour }
+
+pub type Household {
+  pub readonly people: Map<PersonId, Person> = Map(),
+  pub readonly chores: Map<ChoreId, Chore> = Map(),
+  // A chore that isn't listed here is unclaimed.
+  pub readonly owners: Map<ChoreId, PersonId> = Map(),
+  next_id: Int = 0,
+}
+  // A chore's owner lives here, and is home for every minute of it and of what's nested under it.
+  claim every id, owner in @owners {
+    @chores.get(id) is some(chore)
+      and @people.get(owner) is some(person)
+      and fits(chore, person.home)
+  }
+
+  // No id is used twice.
+  claim every id, _ in @people { Int(id) < @next_id }
+  claim every id, _ in @chores { Int(id) < @next_id }
+
+pub fn Household.new() -> Household { Household {} }
+
+pub fn Household.person(self, id: PersonId) -> read Person {
+  @people.get(id) else panic("a person's id comes from this household")
+}
+
+pub fn Household.chore(self, id: ChoreId) -> read Chore {
+  @chores.get(id) else panic("a chore's id comes from this household")
+}
+
+// Nobody owns the lane of unclaimed chores.
+pub data Lane { owner: PersonId?, chores: List<ChoreId> }
+
+pub fn Household.chores_of(self, owner: PersonId?) -> List<ChoreId> {
+  claim every id: ChoreId {
+    result.has(id) == (@chores.has(id) and @owners.get(id) == owner)
+  }
+
+  @chores.keys().filter(id => @owners.get(id) == owner)
+}
+
+// Returns the lane of unclaimed chores, and then one lane for each person.
+pub fn Household.lanes(self) -> List<Lane> {
+  claim result.size == @people.size + 1 and result[0].owner is none
+
+  // Every chore is in a lane, which is its owner's, and nobody has two lanes.
+  claim every id, _ in @chores {
+    any lane in result { lane.chores.has(id) }
+  }
+
+  claim every lane in result {
+    every id in lane.chores { @owners.get(id) == lane.owner }
+  }
+
+  claim every i in 0..result.size {
+    every j in 0..i { result[i].owner != result[j].owner }
+  }
+
+  var lanes: List<Lane> = [Lane { owner: none, chores: @chores_of(none) }]
+  for id in @people.keys() { lanes.push(Lane { owner: id, chores: @chores_of(id) }) }
+  lanes
+}
+
+pub data Away { hour: Hour }
+
+pub fn Household.give(edit self, id: ChoreId, to: PersonId) {
+  require @chores.has(id), @people.has(to)
+
+  claim succeeds == fits(old @chores[id], old @people[to].home)
+  claim if succeeds { @owners.get(id) == to } else { identical(self, old self) }
+  claim every other: ChoreId {
+    other == id or @owners.get(other) == (old @owners).get(other)
+  }
+
+  claim identical(@chores, old @chores) and identical(@people, old @people)
+
+  if @chore(id).first_hour_away(@person(to).home) is some(hour) { fail Away { hour } }
+  @owners[id] = to
+}
+
+pub fn Household.unclaim(edit self, id: ChoreId) { _ = @owners.swap_remove(id) }
+
+pub fn Household.add_person(edit self, take person: Person) -> PersonId {
+  claim not (old @people).has(result)
+
+  id = PersonId(@next_id)
+  @next_id += 1
+  @people[id] = person
+  id
+}
+
+// Any chore that the person is no longer home for becomes unclaimed.
+pub fn Household.update_person(edit self, id: PersonId, take person: Person) {
+  require @people.has(id)
+
+  @owners.retain(
+    (chore, owner) => owner != id or @chores[chore].first_hour_away(person.home) is none
+  )
+  @people[id] = person
+}
+
+// The person's chores become unclaimed.
+pub fn Household.remove_person(edit self, id: PersonId) {
+  @owners.retain((_, owner) => owner != id)
+  @people.retain((other, _) => other != id)
+}
+
+// A new chore is unclaimed.
+pub fn Household.add_chore(edit self, take chore: Chore) -> ChoreId {
+  claim not (old @chores).has(result) and not @owners.has(result)
+
+  id = ChoreId(@next_id)
+  @next_id += 1
+  @chores[id] = chore
+  id
+}
+
+// The chore becomes unclaimed if its owner isn't home for all of it any more.
+pub fn Household.update_chore(edit self, id: ChoreId, take chore: Chore) {
+  require @chores.has(id)
+
+  if @owners.get(id) is some(owner) and chore.first_hour_away(@person(owner).home) is not none {
+    @unclaim(id)
+  }
+
+  @chores[id] = chore
+}
+
+pub fn Household.remove_chore(edit self, id: ChoreId) {
+  @unclaim(id)
+  @chores.retain((other, _) => other != id)
+}
