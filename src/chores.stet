@@ -1,5 +1,6 @@
 // A chore is a job together with the planning and shopping that belong to it.
 import ./names { Name }
+import ./people { PersonId }
 import ./week { HomeHours, Hour, Schedule }
 
 pub type ChoreId = distinct Int
@@ -10,13 +11,39 @@ pub table Kind | prefix: Str {
   shopping     | "Buy: "
 }
 
-pub type Job { pub readonly kind: Kind, pub title: Name, pub schedule: Schedule }
+// How heavy a minute of a job feels to someone, from 1 if they enjoy it to 5 if they dread it.
+pub type Rating = Int where 1 <= it <= 5
+
+pub type Job {
+  pub readonly kind: Kind,
+  pub title: Name,
+  pub schedule: Schedule,
+  ratings: Map<PersonId, Rating> = Map(),
+}
 
 pub fn Job.new(kind: Kind, take title: Name, take schedule: Schedule) -> Job {
   Job { kind, title, schedule }
 }
 
 pub fn Job.label(self) -> Text { "{@kind.prefix}{@title}" }
+
+pub fn Job.rating_by(self, person: PersonId) -> Rating? { @ratings.get(person) }
+
+pub fn Job.rate(edit self, person: PersonId, rating: Rating) {
+  claim @rating_by(person) == rating
+  claim every other: PersonId {
+    other == person or @rating_by(other) == (old self).rating_by(other)
+  }
+
+  @ratings[person] = rating
+}
+
+// A job weighs its minutes in a week times the person's own rating, and nothing until they give
+// one.
+pub spec fn burden(job: Job, person: PersonId) -> Int {
+  rating = job.ratings.get(person) else return 0
+  job.schedule.days.size * job.schedule.minutes * rating
+}
 
 // The first job is the chore itself, and the rest are nested under it.
 pub data Chore { jobs: List<Job> } where jobs.size >= 1
@@ -36,4 +63,32 @@ pub fn Chore.first_hour_away(self, home: HomeHours) -> Hour? {
   }
 
   none
+}
+
+pub fn Chore.is_rated_by(self, person: PersonId) -> Bool {
+  @jobs.all(job => job.ratings.has(person))
+}
+
+pub spec fn chore_burden(chore: Chore, person: PersonId) -> Int {
+  chore.jobs.sum(job => burden(job, person))
+}
+
+pub fn Chore.weight(self, person: PersonId) -> Int {
+  claim result == chore_burden(self, person)
+
+  var total = 0
+  for job in @jobs {
+    if job.ratings.get(person) is some(rating) { total += job.schedule.weekly_minutes() * rating }
+  }
+
+  total
+}
+
+pub fn Chore.forget_ratings(edit self, person: PersonId) {
+  claim every job in @jobs { job.rating_by(person) is none }
+  claim every home: HomeHours {
+    if fits(old self, home) { fits(self, home) }
+  }
+
+  for edit job in @jobs { _ = job.ratings.swap_remove(person) }
 }

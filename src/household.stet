@@ -1,5 +1,5 @@
 // The family, its chores, and who owns each. This module knows nothing of screens or files.
-import ./chores { Chore, ChoreId, fits }
+import ./chores { Chore, ChoreId, Rating, chore_burden, fits }
 import ./people { Person, PersonId }
 import ./week { Hour }
 
@@ -104,6 +104,7 @@ pub fn Household.update_person(edit self, id: PersonId, take person: Person) {
 
 // The person's chores become unclaimed.
 pub fn Household.remove_person(edit self, id: PersonId) {
+  @forget_ratings(id)
   @owners.retain((_, owner) => owner != id)
   @people.retain((other, _) => other != id)
 }
@@ -132,4 +133,37 @@ pub fn Household.update_chore(edit self, id: ChoreId, take chore: Chore) {
 pub fn Household.remove_chore(edit self, id: ChoreId) {
   @unclaim(id)
   @chores.retain((other, _) => other != id)
+}
+
+pub fn Household.rate(edit self, person: PersonId, id: ChoreId, job: Size, rating: Rating) {
+  require @chores.get(id) is some(chore) and job < chore.jobs.size
+
+  @chores[id].jobs[job].rate(person, rating)
+}
+
+fn Household.forget_ratings(edit self, person: PersonId) {
+  for _, edit chore in @chores { chore.forget_ratings(person) }
+}
+
+// A person's load is what the chores that they own weigh to them.
+pub spec fn burden_of(house: Household, person: PersonId) -> Int {
+  house.chores.entry_list().sum(entry => {
+    if house.owners.get(entry.key) == person { chore_burden(entry.value, person) } else { 0 }
+  })
+}
+
+pub fn Household.load(self, person: PersonId) -> Int {
+  claim result == burden_of(self, person)
+
+  var total = 0
+  for id, chore in @chores {
+    if @owners.get(id) == person { total += chore.weight(person) }
+  }
+
+  total
+}
+
+// Returns whether the person's load leaves out a job that they own but haven't rated.
+pub fn Household.has_unrated_load(self, person: PersonId) -> Bool {
+  @chores.any((id, chore) => @owners.get(id) == person and not chore.is_rated_by(person))
 }

@@ -53,3 +53,39 @@ test "someone who leaves doesn't take their chores with them" {
   house.remove_chore(milk)
   expect lane_sizes(house) == [0]
 }
+
+test "the same chore weighs differently on different owners" {
+  var house = Household()
+  (ravi, padma) = (house.add_person(person("Ravi")), house.add_person(person("Padma")))
+  dinner = house.add_chore(dinner_with_shopping())
+  for (who, cooking, shopping) in [(ravi, 1, 5), (padma, 4, 2)] {
+    house.rate(who, dinner, 0, cooking)
+    house.rate(who, dinner, 1, shopping)
+  }
+
+  house.give(dinner, ravi)
+  expect (house.load(ravi), house.load(padma)) == (60 * 1 + 30 * 5, 0)
+  house.give(dinner, padma)
+  expect (house.load(ravi), house.load(padma)) == (0, 60 * 4 + 30 * 2)
+}
+
+test "a job counts once for each of its days" {
+  var house = Household(), milk = monday_chore("Milk", 6, 10)
+  milk.jobs[0].schedule.days = [:monday, :thursday, :sunday]
+  (ravi, id) = (house.add_person(person("Ravi")), house.add_chore(milk))
+  house.rate(ravi, id, 0, 2)
+  house.give(id, ravi)
+  expect house.load(ravi) == 60
+}
+
+test "no rating is guessed for a job that its owner hasn't rated" {
+  var house = Household()
+  (ravi, dinner) = (house.add_person(person("Ravi")), house.add_chore(dinner_with_shopping()))
+  house.give(dinner, ravi)
+  house.rate(ravi, dinner, 0, 3)
+  expect house.load(ravi) == 180 and house.has_unrated_load(ravi)
+  house.rate(ravi, dinner, 1, 1)
+  expect house.load(ravi) == 210 and not house.has_unrated_load(ravi)
+  house.remove_person(ravi)
+  expect house.chore(dinner).weight(ravi) == 0
+}
