@@ -1,4 +1,5 @@
 // A chore is a job together with the planning and shopping that belong to it.
+import bytes { Bytes }
 import ./names { Name }
 import ./people { PersonId }
 import ./week { HomeHours, Hour, Schedule }
@@ -20,6 +21,8 @@ pub type Job {
   pub schedule: Schedule,
   ratings: Map<PersonId, Rating> = Map(),
 }
+
+pub Job is Bytes
 
 pub fn Job.new(kind: Kind, take title: Name, take schedule: Schedule) -> Job {
   Job { kind, title, schedule }

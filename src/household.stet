@@ -1,4 +1,5 @@
 // The family, its chores, and who owns each. This module knows nothing of screens or files.
+import bytes { Bytes }
 import ./chores { Chore, ChoreId, Rating, chore_burden, fits }
 import ./people { Person, PersonId }
 import ./week { Hour }
@@ -20,6 +21,8 @@ pub type Household {
   // No id is used twice.
   claim every id, _ in @people { Int(id) < @next_id }
   claim every id, _ in @chores { Int(id) < @next_id }
+
+pub Household is Bytes { is_saved = true }
 
 pub fn Household.new() -> Household { Household {} }
 

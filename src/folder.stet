@@ -1,0 +1,43 @@
+// The family's folder, which holds the household and the weeks' lists.
+import bytes
+import io
+import time { Date }
+import ./household { Household }
+
+const household_file = "household.dat"
+
+pub data Unreadable {}
+
+pub Unreadable is Shown {
+  fn text(self) -> LogLine {
+    "{household_file} is damaged or from a newer version, so it was left alone"
+  }
+}
+
+// Keeps a second copy of the program out, since each would write over the other's changes.
+pub fn lock(folder: Path) -> io.Lock {
+  io.make_folders(folder)
+  io.lock("{folder}/", 0s)
+}
+
+// Returns none if no household has been saved here.
+pub fn load(folder: Path) -> Household? {
+  saved = io.read("{folder}/{household_file}") catch io.Error { reason: :missing, .. } {
+    return none
+  }
+
+  bytes.try_decode<Household>(saved) else fail Unreadable {}
+}
+
+// The file has everyone's ratings, so the machine's other users can't read it.
+pub fn save(folder: Path, house: Household) {
+  io.save_private("{folder}/{household_file}", bytes.encode(house))
+}
+
+claim every house: Household { bytes.try_decode<Household>(bytes.encode(house)) == house }
+
+pub fn list_name(monday: Date) -> Text { "week-{monday}.txt" }
+
+pub fn save_list(folder: Path, monday: Date, list: Str) {
+  io.save("{folder}/{list_name(monday)}", list)
+}
