@@ -1,0 +1,46 @@
+// The whole screen: the board, its keys, and any dialog that's open over it.
+import extra/term_ui as ui
+import ../household { Household }
+import ./board { Board }
+import ./board_view
+import ./styles
+
+pub data App { board: Board, wants_to_quit: Bool = false }
+
+pub fn App.new(take house: Household) -> App { App { board: Board { house } } }
+
+pub fn App.show(edit self) {
+  // A notice stays until the next key.
+  ui.intercept_keys(_ => {
+    @board.notice.clear()
+    false
+  })
+
+  ui.row(gap: 2, padding: (1, 0), () => {
+    ui.label("Household Chore Lanes", style: styles.heading)
+    ui.label(
+      "load = minutes a week × its owner's rating",
+      style: styles.muted,
+      align: :right,
+      width: :fill,
+    )
+  })
+
+  board_view.show(@board)
+  if @board.notice.is_empty() {
+    ui.label(board_view.detail(@board))
+  } else {
+    ui.text(@board.notice, style: styles.warning)
+  }
+
+  if ui.is_pressed(:left) { @board.move_right(-1) }
+  if ui.is_pressed(:right) { @board.move_right(1) }
+  @board_keys()
+  ui.key_help()
+}
+
+fn App.board_keys(edit self) {
+  if ui.is_pressed(:up) { @board.move_down(-1) }
+  if ui.is_pressed(:down) { @board.move_down(1) }
+  if ui.is_pressed(:char('q'), help: "quit") { @wants_to_quit = true }
+}

@@ -1,0 +1,120 @@
+// Draws the loads and the lanes.
+import extra/term_ui as ui
+import extra/tui { Style }
+import ../household { Household, Lane }
+import ../people { PersonId }
+import ../schedule_text
+import ./board { Board, Card, cards }
+import ./styles
+
+const min_lane_width = 20
+const min_load_width = 26
+const card_height = 2
+
+pub fn show(state: Board) {
+  ui.with_size((columns, rows) => {
+    loads(state.house, max(columns / min_load_width, 1), rows / 3)
+    lanes(state, max(columns / min_lane_width - 1, 1))
+  })
+}
+
+fn load_text(house: Household, person: PersonId) -> Text {
+  "{house.load(person)}{if house.has_unrated_load(person) { "+?" } else { "" }}"
+}
+
+fn loads(house: Household, per_row: Size, max_rows: Size) {
+  members = house.people.keys()
+  heaviest = members.map(id => house.load(id)).max() else return
+  ui.column(
+    height: :at_most(max_rows),
+    padding: (1, 0),
+    () => for group in members.chunks(per_row) {
+      ui.row(gap: 2, () => {
+        for id in group { load_bar(house, id, heaviest) }
+        for _ in group.size..per_row { ui.spacer() }
+      })
+    },
+  )
+}
+
+fn load_bar(house: Household, person: PersonId, heaviest: Int) {
+  style = Style { color: styles.lane_color(person) }
+  ui.row(width: :fill, gap: 1, () => {
+    ui.label(house.person(person).name, style: style, width: :fixed(9))
+    ui.label(load_text(house, person), align: :right, width: :fixed("{heaviest}+?".size))
+    ui.canvas(height: :fixed(1), (edit frame) => {
+      cells = (house.load(person) * frame.columns).ceil_div(max(heaviest, 1))
+      frame.put(0, 0, "■".repeat(cells), style)
+    })
+  })
+}
+
+// The unclaimed lane is always in view. The people's lanes are shown a page at a time.
+fn lanes(state: Board, per_page: Size) {
+  all = state.house.lanes()
+  first = 1 + max(state.lane - 1, 0) / per_page * per_page
+  end = min(first + per_page, all.size)
+  ui.row(gap: 2, padding: (1, 0), style: styles.muted, () => {
+    ui.spacer()
+    if first > 1 { ui.label("◀ {first - 1} more") }
+    if end < all.size { ui.label("{all.size - end} more ▶") }
+  })
+
+  ui.row(height: :fill, () => {
+    lane_panel(state, all[0], state.lane == 0)
+    for at in first..end { lane_panel(state, all[at], state.lane == at) }
+    if first > 1 {
+      for _ in end..first + per_page { ui.spacer() }
+    }
+  })
+}
+
+fn lane_panel(state: Board, lane: Lane, is_current: Bool) {
+  title = "{if is_current { "▸ " } else { "" }}{state.lane_name(lane.owner)}"
+  border = Style { color: styles.lane_color(lane.owner), bold: is_current }
+  ui.panel(title, width: :fill, height: :fill, border_style: border, () => {
+    lane_summary(state, lane)
+    ui.with_size((_, rows) => {
+      stack = cards(state.house, lane.chores)
+      per_page = max((rows - 1) / card_height, 1)
+      first = if is_current { state.row / per_page * per_page } else { 0 }
+      end = min(first + per_page, stack.size)
+      for at in first..end { show_card(state, stack[at], is_current and at == state.row) }
+      if stack.size > per_page {
+        ui.spacer()
+        ui.label("{first + 1}-{end} of {stack.size} jobs", style: styles.muted, align: :right)
+      }
+    })
+  })
+}
+
+fn lane_summary(state: Board, lane: Lane) {
+  person = lane.owner
+    else return ui.label(lane.chores.size.with_noun("chore", "chores"), style: styles.warning)
+
+  ui.label("Load {load_text(state.house, person)}", style: Style {
+    color: styles.lane_color(person),
+  })
+}
+
+fn show_card(state: Board, card: Card, is_selected: Bool) {
+  jobs = state.house.chore(card.chore).jobs
+  (branch, stem) = if card.job == 0 {
+    ("", " ")
+  } else if card.job < jobs.size - 1 {
+    ("├ ", "│ ")
+  } else {
+    ("└ ", "  ")
+  }
+
+  job = jobs[card.job]
+  ui.label("{branch}{job.label()}", style: Style { bold: card.job == 0, reverse: is_selected })
+  ui.label("{stem}{schedule_text.start_text(job.schedule)}", style: styles.muted)
+}
+
+// Spells out the selected job, which its lane may be too narrow for.
+pub fn detail(state: Board) -> Text {
+  card = state.card() else return ""
+  job = state.house.chore(card.chore).jobs[card.job]
+  "{job.label()} · {schedule_text.full_text(job.schedule)}"
+}

@@ -1,0 +1,43 @@
+import ../fixtures { monday_chore, rated_house }
+import ../sample
+import ./driver { Driver, down, left, right, up }
+
+test "everyone's load and the unclaimed chores are in view from every lane" {
+  house = sample.family()
+  var user = Driver(house)
+  for id, person in house.people {
+    screen = user.press(right)
+    expect screen.contains("▸ {person.name}") and screen.contains("Load {house.load(id)}")
+    expect screen.contains("Water tanker") and screen.contains("Bathrooms")
+    expect house.people.all((other, _) => screen.contains(" {house.load(other)} ■"))
+  }
+
+  expect user.press(right).contains("▸ Unclaimed") and user.press(left).contains("▸ Arjun")
+}
+
+test "planning and shopping are nested under their chore" {
+  screen = Driver(sample.family(), (80, 30)).press("")
+  expect screen.contains("├ Plan: Menu") and screen.contains("└ Buy: Veg")
+}
+
+test "a load that leaves out an unrated job says so" {
+  expect Driver(rated_house([[2, 0]], [0, 0])).press("").contains("Load 120+?")
+}
+
+test "every chore in a long lane can be reached" {
+  var house = Household()
+  for number in 0..30 { _ = house.add_chore(monday_chore("Chore {number}", 6)) }
+  var user = Driver(house)
+  expect user.press(up).contains("of 30 jobs")
+  for number in 0..30 {
+    expect user.highlighted() == "Chore {number}"
+    _ = user.press(down)
+  }
+
+  expect user.press("").contains("Chore 29 · Mon 06:00, 60 min")
+}
+
+test "a screen of any size can be drawn" (columns: u8, rows: u8) {
+  _ = Driver(rated_house([[2, 0], [1, 1]], [0, 0]), (Int(columns), Int(rows)))
+    .press("{right}{down}")
+}

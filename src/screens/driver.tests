@@ -1,0 +1,28 @@
+// Runs the screens with no terminal.
+import extra/term_ui as ui
+import extra/tui
+import ../household { Household }
+import ./app { App }
+
+pub const up = "\x1b[A"
+pub const down = "\x1b[B"
+pub const right = "\x1b[C"
+pub const left = "\x1b[D"
+
+pub type Driver { pub state: App, session: ui.Session }
+
+pub fn Driver.new(take house: Household, size: (Int, Int) = (80, 24)) -> Driver {
+  Driver { state: App(house), session: ui.Session.new(size) }
+}
+
+fn Driver.render(edit self) -> tui.Frame {
+  @session.render((edit provider) => with ui.View = edit provider { @state.show() })
+}
+
+// Types the keys, and returns what's then on the screen.
+pub fn Driver.press(edit self, keys: Str) -> Text {
+  @session.send_keys(keys, uses_alt: false)
+  @render().text()
+}
+
+pub fn Driver.highlighted(edit self) -> Text { ui.highlighted_text(@render()).trim() }
