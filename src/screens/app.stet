@@ -35,12 +35,18 @@ pub fn App.show(edit self) {
 
   if ui.is_pressed(:left) { @board.move_right(-1) }
   if ui.is_pressed(:right) { @board.move_right(1) }
-  @board_keys()
+  if @board.carried is none { @board_keys() } else { @carrying_keys() }
   ui.key_help()
+}
+
+fn App.carrying_keys(edit self) {
+  if ui.is_pressed(:char(' '), help: "put it here") or ui.is_pressed(:enter) { @board.put_down() }
+  if ui.is_pressed(:escape, help: "put it back") { @board.put_back() }
 }
 
 fn App.board_keys(edit self) {
   if ui.is_pressed(:up) { @board.move_down(-1) }
   if ui.is_pressed(:down) { @board.move_down(1) }
+  if ui.is_pressed(:char(' '), help: "move") { @board.pick_up() }
   if ui.is_pressed(:char('q'), help: "quit") { @wants_to_quit = true }
 }

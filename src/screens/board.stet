@@ -2,6 +2,7 @@
 import ../chores { ChoreId }
 import ../household { Household, Lane }
 import ../people { PersonId }
+import ../week { Hour }
 
 // One job in a lane. `job` is its position in its chore.
 pub data Card { chore: ChoreId, job: Size }
@@ -15,6 +16,8 @@ pub data Board {
   // The cursor, as a position in the household's lanes, and one in that lane's cards.
   lane: Size = 0,
   row: Size = 0,
+  // A chore that has been picked up keeps its owner until it's put down.
+  carried: ChoreId? = none,
   // What came of the last key.
   notice: Text = "",
 }
@@ -32,8 +35,47 @@ pub fn Board.move_down(edit self, rows: Int) {
   @row = (@row + rows).clamp(0, max(cards(@house, @current_lane().chores).size - 1, 0))
 }
 
-// The lanes wrap around.
+// The lanes wrap around. A carried chore passes over anyone who'd be away for it.
 pub fn Board.move_right(edit self, step: Int) {
-  @lane = (@lane + step).floor_mod(@house.lanes().size)
+  lanes = @house.lanes()
+  loop {
+    @lane = (@lane + step).floor_mod(lanes.size)
+    if @hour_away(lanes[@lane].owner) is none { break }
+  }
+
   @move_down(0)
+}
+
+// Returns an hour that keeps the carried chore out of this lane, if there is one.
+pub fn Board.hour_away(self, owner: PersonId?) -> Hour? {
+  @house.chore(try @carried).first_hour_away(@house.person(try owner).home)
+}
+
+pub fn Board.select_lane(edit self, owner: PersonId?) {
+  @lane = @house.lanes().find_where(lane => lane.owner == owner) else panic("everyone has a lane")
+  @row = 0
+}
+
+pub fn Board.select(edit self, card: Card) {
+  @select_lane(@house.owners.get(card.chore))
+  @row =
+    cards(@house, @current_lane().chores).find(card) else panic("every job is in its owner's lane")
+}
+
+// Picks up the whole of the chore that the selected job belongs to.
+pub fn Board.pick_up(edit self) { @carried = @card()?.chore }
+
+pub fn Board.put_back(edit self) {
+  if @carried.take() is some(chore) { @select(Card { chore, job: 0 }) }
+}
+
+pub fn Board.put_down(edit self) {
+  chore = @carried else return
+  if @current_lane().owner is some(person) {
+    @house.give(chore, person) catch _ { panic("a chore is carried only to someone who's home") }
+  } else {
+    @house.unclaim(chore)
+  }
+
+  @put_back()
 }

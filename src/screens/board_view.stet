@@ -4,6 +4,7 @@ import extra/tui { Style }
 import ../household { Household, Lane }
 import ../people { PersonId }
 import ../schedule_text
+import ../week
 import ./board { Board, Card, cards }
 import ./styles
 
@@ -74,12 +75,19 @@ fn lane_panel(state: Board, lane: Lane, is_current: Bool) {
   border = Style { color: styles.lane_color(lane.owner), bold: is_current }
   ui.panel(title, width: :fill, height: :fill, border_style: border, () => {
     lane_summary(state, lane)
+    if is_current and state.carried is some(id) {
+      ui.label("» {state.house.chore(id).title()}", style: Style { ..border, reverse: true })
+    }
+
     ui.with_size((_, rows) => {
       stack = cards(state.house, lane.chores)
       per_page = max((rows - 1) / card_height, 1)
       first = if is_current { state.row / per_page * per_page } else { 0 }
       end = min(first + per_page, stack.size)
-      for at in first..end { show_card(state, stack[at], is_current and at == state.row) }
+      for at in first..end {
+        show_card(state, stack[at], is_current and at == state.row and state.carried is none)
+      }
+
       if stack.size > per_page {
         ui.spacer()
         ui.label("{first + 1}-{end} of {stack.size} jobs", style: styles.muted, align: :right)
@@ -91,6 +99,10 @@ fn lane_panel(state: Board, lane: Lane, is_current: Bool) {
 fn lane_summary(state: Board, lane: Lane) {
   person = lane.owner
     else return ui.label(lane.chores.size.with_noun("chore", "chores"), style: styles.warning)
+
+  if state.hour_away(person) is some(hour) {
+    return ui.label("Away {week.hour_text(hour)}", style: styles.problem)
+  }
 
   ui.label("Load {load_text(state.house, person)}", style: Style {
     color: styles.lane_color(person),
@@ -108,12 +120,22 @@ fn show_card(state: Board, card: Card, is_selected: Bool) {
   }
 
   job = jobs[card.job]
-  ui.label("{branch}{job.label()}", style: Style { bold: card.job == 0, reverse: is_selected })
+  style = if state.carried == card.chore {
+    styles.muted
+  } else {
+    Style { bold: card.job == 0, reverse: is_selected }
+  }
+
+  ui.label("{branch}{job.label()}", style: style)
   ui.label("{stem}{schedule_text.start_text(job.schedule)}", style: styles.muted)
 }
 
 // Spells out the selected job, which its lane may be too narrow for.
 pub fn detail(state: Board) -> Text {
+  if state.carried is some(id) {
+    return "Use ← and → to carry {state.house.chore(id).title()} to a lane."
+  }
+
   card = state.card() else return ""
   job = state.house.chore(card.chore).jobs[card.job]
   "{job.label()} · {schedule_text.full_text(job.schedule)}"

@@ -8,6 +8,7 @@ pub const up = "\x1b[A"
 pub const down = "\x1b[B"
 pub const right = "\x1b[C"
 pub const left = "\x1b[D"
+pub const escape = "\x1b"
 
 pub type Driver { pub state: App, session: ui.Session }
 
@@ -26,3 +27,7 @@ pub fn Driver.press(edit self, keys: Str) -> Text {
 }
 
 pub fn Driver.highlighted(edit self) -> Text { ui.highlighted_text(@render()).trim() }
+
+pub fn Driver.house(self) -> Household { @state.board.house }
+
+pub fn Driver.lane_sizes(self) -> List<Int> { @house().lanes().map(lane => lane.chores.size) }
