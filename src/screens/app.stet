@@ -1,11 +1,14 @@
 // The whole screen: the board, its keys, and any dialog that's open over it.
 import extra/term_ui as ui
 import ../household { Household }
-import ./board { Board }
+import ./board { Board, Card }
 import ./board_view
+import ./job_form { JobForm }
 import ./styles
 
-pub data App { board: Board, wants_to_quit: Bool = false }
+pub type Dialog = | job(JobForm)
+
+pub data App { board: Board, dialog: Dialog? = none, wants_to_quit: Bool = false }
 
 pub fn App.new(take house: Household) -> App { App { board: Board { house } } }
 
@@ -36,7 +39,17 @@ pub fn App.show(edit self) {
   if ui.is_pressed(:left) { @board.move_right(-1) }
   if ui.is_pressed(:right) { @board.move_right(1) }
   if @board.carried is none { @board_keys() } else { @carrying_keys() }
-  ui.key_help()
+  if @dialog is none { ui.key_help() } else { ui.label("") }
+  @show_dialog()
+}
+
+fn App.show_dialog(edit self) {
+  edit open = @dialog else return
+  is_done = match edit open {
+    :job(form) => form.show(edit @board)
+  }
+
+  if is_done { @dialog = none }
 }
 
 fn App.carrying_keys(edit self) {
@@ -48,5 +61,18 @@ fn App.board_keys(edit self) {
   if ui.is_pressed(:up) { @board.move_down(-1) }
   if ui.is_pressed(:down) { @board.move_down(1) }
   if ui.is_pressed(:char(' '), help: "move") { @board.pick_up() }
+  if ui.is_pressed(:char('c'), help: "chore") { @dialog = :job(JobForm(:new_chore, @board)) }
+  if @board.card() is some(card) { @card_keys(card) }
   if ui.is_pressed(:char('q'), help: "quit") { @wants_to_quit = true }
+}
+
+fn App.card_keys(edit self, card: Card) {
+  if ui.is_pressed(:char('e')) { @dialog = :job(JobForm(:existing(card), @board)) }
+  if ui.is_pressed(:char('p')) {
+    @dialog = :job(JobForm(:nested(card.chore, :planning), @board))
+  }
+
+  if ui.is_pressed(:char('s')) {
+    @dialog = :job(JobForm(:nested(card.chore, :shopping), @board))
+  }
 }

@@ -1,5 +1,5 @@
 // The household, and where the family is looking in it. board_view.stet draws this.
-import ../chores { ChoreId }
+import ../chores { Chore, ChoreId }
 import ../household { Household, Lane }
 import ../people { PersonId }
 import ../week { Hour }
@@ -78,4 +78,18 @@ pub fn Board.put_down(edit self) {
   }
 
   @put_back()
+}
+
+// Replaces the card's chore and selects the card, which may now be unclaimed.
+pub fn Board.update_chore(edit self, card: Card, take chore: Chore) {
+  if @house.owners.get(card.chore) is some(id) {
+    owner = @house.person(id)
+    if chore.first_hour_away(owner.home) is some(hour) {
+      @notice =
+        "{chore.title()} is now unclaimed, since {owner.name} is away {week.hour_text(hour)}."
+    }
+  }
+
+  @house.update_chore(card.chore, chore)
+  @select(card)
 }
