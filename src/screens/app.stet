@@ -1,12 +1,15 @@
 // The whole screen: the board, its keys, and any dialog that's open over it.
 import extra/term_ui as ui
 import ../household { Household }
+import ../people { PersonId }
 import ./board { Board, Card }
 import ./board_view
+import ./hours_form { HoursForm }
 import ./job_form { JobForm }
+import ./name_form { NameForm }
 import ./styles
 
-pub type Dialog = | job(JobForm)
+pub type Dialog = job(JobForm) | name(NameForm) | hours(HoursForm)
 
 pub data App { board: Board, dialog: Dialog? = none, wants_to_quit: Bool = false }
 
@@ -47,6 +50,8 @@ fn App.show_dialog(edit self) {
   edit open = @dialog else return
   is_done = match edit open {
     :job(form) => form.show(edit @board)
+    :name(form) => form.show(edit @board)
+    :hours(form) => form.show(edit @board)
   }
 
   if is_done { @dialog = none }
@@ -62,6 +67,8 @@ fn App.board_keys(edit self) {
   if ui.is_pressed(:down) { @board.move_down(1) }
   if ui.is_pressed(:char(' '), help: "move") { @board.pick_up() }
   if ui.is_pressed(:char('c'), help: "chore") { @dialog = :job(JobForm(:new_chore, @board)) }
+  if ui.is_pressed(:char('a'), help: "person") { @dialog = :name(NameForm(none, @board)) }
+  if @board.current_lane().owner is some(person) { @person_keys(person) }
   if @board.card() is some(card) { @card_keys(card) }
   if ui.is_pressed(:char('q'), help: "quit") { @wants_to_quit = true }
 }
@@ -75,4 +82,9 @@ fn App.card_keys(edit self, card: Card) {
   if ui.is_pressed(:char('s')) {
     @dialog = :job(JobForm(:nested(card.chore, :shopping), @board))
   }
+}
+
+fn App.person_keys(edit self, person: PersonId) {
+  if ui.is_pressed(:char('h'), help: "hours") { @dialog = :hours(HoursForm(person, @board)) }
+  if ui.is_pressed(:char('n')) { @dialog = :name(NameForm(person, @board)) }
 }

@@ -1,0 +1,20 @@
+import ../fixtures { rated_house }
+import ../household { Household }
+import ./driver { Driver, down, escape, right }
+
+test "an office week takes a few keys" {
+  var user = Driver(Household())
+  _ = user.press("aRavi\rhd{right.repeat(9)}aaaaaaaacccc{down}dc\r")
+  for hour, is_home in user.house().people.values()[0].home.is_home {
+    expect is_home == not (hour / 24 < 5 and 9 <= hour % 24 < 17)
+  }
+}
+
+test "hours that would cost someone a chore say so before they're saved" {
+  house = rated_house([[1, 1]], [0, 0])
+  var user = Driver(house)
+  expect user.press("{right}ha").contains("Saving will unclaim Dishes.")
+  _ = user.press(escape)
+  expect user.house() == house
+  expect user.press("ha\r").contains("Now unclaimed: Dishes.") and user.lane_sizes() == [1, 1]
+}
