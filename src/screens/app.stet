@@ -7,9 +7,10 @@ import ./board_view
 import ./hours_form { HoursForm }
 import ./job_form { JobForm }
 import ./name_form { NameForm }
+import ./removal { Removal }
 import ./styles
 
-pub type Dialog = job(JobForm) | name(NameForm) | hours(HoursForm)
+pub type Dialog = job(JobForm) | name(NameForm) | hours(HoursForm) | removal(Removal)
 
 pub data App { board: Board, dialog: Dialog? = none, wants_to_quit: Bool = false }
 
@@ -52,6 +53,7 @@ fn App.show_dialog(edit self) {
     :job(form) => form.show(edit @board)
     :name(form) => form.show(edit @board)
     :hours(form) => form.show(edit @board)
+    :removal(question) => question.show(edit @board)
   }
 
   if is_done { @dialog = none }
@@ -74,6 +76,7 @@ fn App.board_keys(edit self) {
 }
 
 fn App.card_keys(edit self, card: Card) {
+  if ui.is_pressed(:char('x')) { @dialog = :removal(:job(card)) }
   if ui.is_pressed(:char('e')) { @dialog = :job(JobForm(:existing(card), @board)) }
   if ui.is_pressed(:char('p')) {
     @dialog = :job(JobForm(:nested(card.chore, :planning), @board))
@@ -87,4 +90,5 @@ fn App.card_keys(edit self, card: Card) {
 fn App.person_keys(edit self, person: PersonId) {
   if ui.is_pressed(:char('h'), help: "hours") { @dialog = :hours(HoursForm(person, @board)) }
   if ui.is_pressed(:char('n')) { @dialog = :name(NameForm(person, @board)) }
+  if ui.is_pressed(:char('X')) { @dialog = :removal(:person(person)) }
 }

@@ -1,0 +1,52 @@
+// Asks before a job or a person is removed, since their ratings go with them.
+import extra/term_ui as ui
+import ../people { PersonId }
+import ./board { Board, Card }
+
+pub type Removal = job(Card) | person(PersonId)
+
+// Returns true when the question has been answered.
+pub fn Removal.show(self, edit state: Board) -> Bool {
+  var is_done = false
+  ui.dialog("remove", "Remove?", gap: 1, () => {
+    ui.text(@question(state))
+    if ui.is_pressed(:char('y'), help: "remove") {
+      @carry_out(edit state)
+      is_done = true
+    }
+
+    if ui.is_pressed(:escape, help: "keep") or ui.is_pressed(:char('n')) { is_done = true }
+    ui.key_help()
+  })
+
+  is_done
+}
+
+fn Removal.question(self, state: Board) -> Text {
+  match self {
+    :person(id) => "Remove {state.lane_name(id)} and their ratings? Their chores become unclaimed."
+    :job(card) => {
+      jobs = state.house.chore(card.chore).jobs
+      nested = if card.job == 0 and jobs.size > 1 { " and all that's under it" } else { "" }
+      "Remove {jobs[card.job].label()}{nested}?"
+    }
+  }
+}
+
+fn Removal.carry_out(self, edit state: Board) {
+  match self {
+    :person(id) => {
+      state.house.remove_person(id)
+      state.select_lane(none)
+    }
+    :job(card) if card.job == 0 => {
+      state.house.remove_chore(card.chore)
+      state.move_down(0)
+    }
+    :job(card) => {
+      var chore = copy state.house.chore(card.chore)
+      _ = chore.jobs.remove(card.job)
+      state.update_chore(Card { ..card, job: card.job - 1 }, chore)
+    }
+  }
+}
