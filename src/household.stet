@@ -2,6 +2,7 @@
 import bytes { Bytes }
 import ./chores { Chore, ChoreId, Rating, chore_burden, fits }
 import ./people { Person, PersonId }
+import ./pins { Pin }
 import ./week { Hour }
 
 pub type Household {
@@ -142,6 +143,18 @@ pub fn Household.rate(edit self, person: PersonId, id: ChoreId, job: Size, ratin
   require @chores.get(id) is some(chore) and job < chore.jobs.size
 
   @chores[id].jobs[job].rate(person, rating)
+}
+
+// Anyone can replace a PIN that's been forgotten, so doing that erases the ratings behind it.
+pub fn Household.set_pin(edit self, person: PersonId, take pin: Pin) {
+  require @people.has(person)
+
+  claim every _, chore in @chores {
+    every job in chore.jobs { job.rating_by(person) is none }
+  }
+
+  @forget_ratings(person)
+  @people[person].pin = pin
 }
 
 fn Household.forget_ratings(edit self, person: PersonId) {

@@ -2,8 +2,12 @@
 import ./chores { Chore, Job, Kind }
 import ./household { Household }
 import ./people { Person }
+import ./pins { Pin }
 import ./schedule_text
 import ./week { Days, HomeHours, Schedule }
+
+// Everyone in the sample has this PIN.
+pub const pin = "1234"
 
 // Each person is out from one hour to another on the given days.
 table Member | title: Str | out_on: Str | from: Int | until: Int {
@@ -51,7 +55,7 @@ fn Member.person(self) -> Person {
     for hour in @from..@until { home.is_home[Int(day) * 24 + hour] = false }
   }
 
-  Person { name: @title, home }
+  Person { name: @title, home, pin: Pin(pin, []) }
 }
 
 pub fn family() -> Household {
