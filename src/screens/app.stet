@@ -7,10 +7,16 @@ import ./board_view
 import ./hours_form { HoursForm }
 import ./job_form { JobForm }
 import ./name_form { NameForm }
+import ./ratings { Ratings }
 import ./removal { Removal }
 import ./styles
 
-pub type Dialog = job(JobForm) | name(NameForm) | hours(HoursForm) | removal(Removal)
+pub type Dialog =
+  | job(JobForm)
+  | name(NameForm)
+  | hours(HoursForm)
+  | removal(Removal)
+  | ratings(Ratings)
 
 pub data App { board: Board, dialog: Dialog? = none, wants_to_quit: Bool = false }
 
@@ -54,6 +60,7 @@ fn App.show_dialog(edit self) {
     :name(form) => form.show(edit @board)
     :hours(form) => form.show(edit @board)
     :removal(question) => question.show(edit @board)
+    :ratings(screen) => screen.show(edit @board.house)
   }
 
   if is_done { @dialog = none }
@@ -89,6 +96,7 @@ fn App.card_keys(edit self, card: Card) {
 
 fn App.person_keys(edit self, person: PersonId) {
   if ui.is_pressed(:char('h'), help: "hours") { @dialog = :hours(HoursForm(person, @board)) }
+  if ui.is_pressed(:char('r'), help: "rate") { @dialog = :ratings(Ratings(person, @board.house)) }
   if ui.is_pressed(:char('n')) { @dialog = :name(NameForm(person, @board)) }
   if ui.is_pressed(:char('X')) { @dialog = :removal(:person(person)) }
 }

@@ -27,6 +27,8 @@ pub fn Driver.press(edit self, keys: Str) -> Text {
   @render().text()
 }
 
+pub fn Driver.wait(edit self, time: Duration) { @session.advance(time) }
+
 pub fn Driver.highlighted(edit self) -> Text { ui.highlighted_text(@render()).trim() }
 
 pub fn Driver.house(self) -> Household { @state.board.house }
