@@ -7,6 +7,7 @@ import ./board_view
 import ./hours_form { HoursForm }
 import ./job_form { JobForm }
 import ./name_form { NameForm }
+import ./offers { Offers }
 import ./ratings { Ratings }
 import ./removal { Removal }
 import ./styles
@@ -17,6 +18,7 @@ pub type Dialog =
   | hours(HoursForm)
   | removal(Removal)
   | ratings(Ratings)
+  | offers(Offers)
 
 pub data App { board: Board, dialog: Dialog? = none, wants_to_quit: Bool = false }
 
@@ -61,6 +63,7 @@ fn App.show_dialog(edit self) {
     :hours(form) => form.show(edit @board)
     :removal(question) => question.show(edit @board)
     :ratings(screen) => screen.show(edit @board.house)
+    :offers(screen) => screen.show(edit @board)
   }
 
   if is_done { @dialog = none }
@@ -79,6 +82,7 @@ fn App.board_keys(edit self) {
   if ui.is_pressed(:char('a'), help: "person") { @dialog = :name(NameForm(none, @board)) }
   if @board.current_lane().owner is some(person) { @person_keys(person) }
   if @board.card() is some(card) { @card_keys(card) }
+  if ui.is_pressed(:char('t'), help: "trades") { @dialog = :offers(Offers(@board.house)) }
   if ui.is_pressed(:char('q'), help: "quit") { @wants_to_quit = true }
 }
 

@@ -1,0 +1,87 @@
+// The suggested trades. This says whose load would be lighter, but not by how much, since that
+// would give away how they rate the chores.
+import extra/term_ui as ui
+import extra/tui { Style }
+import ../household { Household }
+import ../people { PersonId }
+import ../search
+import ../trades { Trade }
+import ./board { Board }
+import ./styles
+
+pub type Offers { suggested: List<Trade>, selected: Size = 0 }
+
+pub fn Offers.new(house: Household) -> Offers { Offers { suggested: search.suggest(house) } }
+
+// Returns true when the screen is finished with.
+pub fn Offers.show(edit self, edit state: Board) -> Bool {
+  var is_done = false
+  ui.dialog("trades", "Trades that leave nobody worse off", width: :fill, height: :fill, () => {
+    if @suggested.is_empty() {
+      ui.text("No trade of two or three chores would help anyone without costing someone else.")
+      ui.spacer()
+    } else {
+      @selected = ui.list("trades", @suggested.size, @selected, at => @show_offer(at, state.house))
+      if ui.is_pressed(:enter, help: "we agree, so make this trade") {
+        make_trade(@suggested[@selected], edit state)
+        is_done = true
+      }
+    }
+
+    remind_to_rate(state.house)
+    if ui.is_pressed(:escape, help: "back") { is_done = true }
+    ui.key_help()
+  })
+
+  is_done
+}
+
+fn make_trade(trade: Trade, edit state: Board) {
+  state.house = trade.outcome(state.house) else panic("nothing changes while the trades are shown")
+  state.move_down(0)
+  moves = trade.handovers.map(
+    each => "{state.house.chore(each.chore).title()} to {state.lane_name(each.to)}"
+  )
+  state.notice = "Traded: {moves.join(", ")}."
+}
+
+fn Offers.show_offer(self, at: Size, house: Household) {
+  trade = @suggested[at]
+  traders = trade.traders()
+  names = traders.map(id => house.person(id).name).join(", ")
+  ui.label("{at + 1} of {@suggested.size}: {names}", style: styles.heading)
+  for person in traders {
+    ui.row(gap: 1, padding: (2, 0), () => {
+      ui.label(house.person(person).name, width: :fixed(12))
+      ui.text(share_text(trade, person, house), width: :fill)
+      is_lighter = trade.relief(house, person) > 0
+      ui.label(if is_lighter { "lighter" } else { "no change" }, style: Style { bold: is_lighter })
+    })
+  }
+
+  ui.label("")
+}
+
+fn share_text(trade: Trade, person: PersonId, house: Household) -> Text {
+  var given = List<Text>(), taken = List<Text>()
+  for handover in trade.handovers {
+    title = house.chore(handover.chore).title()
+    if handover.from == person { given.push(title) }
+    if handover.to == person { taken.push(title) }
+  }
+
+  "gives {given.join(" + ")}, takes {if taken.is_empty() { "nothing" } else { taken.join(" + ") }}"
+}
+
+fn remind_to_rate(house: Household) {
+  var names = List<Text>()
+  for id, person in house.people {
+    if house.chores.any((_, chore) => not chore.is_rated_by(id)) { names.push(person.name) }
+  }
+
+  if names.is_empty() { return }
+  ui.text(
+    "Unrated chores can't be traded. Still to finish rating: {names.join(", ")}.",
+    style: styles.warning,
+  )
+}
