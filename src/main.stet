@@ -4,13 +4,17 @@
 import cli
 import io
 import screen_io { ScreenIo }
+import system
 import terminal
+import time { Date }
+import zone
 import extra/term_ui as ui
 import ./folder
 import ./household { Household }
 import ./sample
 import ./screens/app { App }
 import ./screens/styles
+import ./week_list
 
 // A chore board that weighs each job by how its doer feels about it.
 data Options {
@@ -37,9 +41,20 @@ fn State.save(edit self, path: Path) {
   @save_problem = none
 }
 
+fn State.save_list(edit self, path: Path, monday: Date) {
+  folder.save_list(path, monday, week_list.text(@screen.board.house, monday)) catch e {
+    @screen.board.notice = "The list wasn't saved: {e}"
+    return
+  }
+
+  @screen.board.notice = "Saved {folder.list_name(monday)} in {path.display()}."
+}
+
 // A save that fails is tried again, and until one works, q doesn't throw the changes away.
-fn State.show(edit self, path: Path) {
-  @screen.show()
+fn State.show(edit self, path: Path, today: Date) {
+  @screen.show(today)
+  if @screen.week_to_save.take() is some(monday) { @save_list(path, monday) }
+
   is_quitting = replace(edit @screen.wants_to_quit, false)
   needs_save = @has_changes() or @save_problem is not none
   if is_quitting or (needs_save and ui.every("save", save_interval)) {
@@ -54,10 +69,14 @@ fn State.show(edit self, path: Path) {
 }
 
 fn run_on_terminal(edit state: State, path: Path) -> ui.Ending {
+  local = zone.local(system.time_zone()) catch e {
+    fail Failure { message: "can't tell the date: {e}" }
+  }
+
   options = ui.Options { uses_mouse: false, uses_alt: false }
   (ending, received) = terminal.full_screen(time_to_stop, screen => with ScreenIo = screen.io() {
     ui.run(edit state, options, (edit draft, edit provider) => with ui.View = edit provider {
-      draft.show(path)
+      draft.show(path, local.to_local(Clock.now()).date)
     })
   }) catch e {
     fail Failure { message: "can't use the terminal: {e}" }

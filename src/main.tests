@@ -63,3 +63,22 @@ test "on a full disk, q doesn't quit, and Ctrl-C reports the loss" {
   expect main() == 1 and Clock.now() - start >= 3s
   expect Stdout.out.contains("Not saved") and Log.lines.any(line => line.contains("weren't saved"))
 }
+
+test "next week's list is saved under its Monday's date" {
+  run_as_written()
+  monday = time.date(Clock.now() + 24h * 7).monday()
+  Stdin.after(1s, "w\x1b[Cs")
+  Stdin.after(2s, "q")
+  expect main() == 0 and Stdout.out.contains("Saved week-{monday}.txt")
+  expect io.read_text("home/week-{monday}.txt") == week_list.text(sample.family(), monday)
+}
+
+test "a list that can't be saved isn't said to be" {
+  run_as_written()
+  io.make_folders("home")
+  folder.save("home", sample.family())
+  Fs.free_bytes = 0
+  Stdin.after(1s, "ws")
+  Stdin.after(2s, "q")
+  expect main() == 0 and Stdout.out.contains("The list wasn't saved")
+}

@@ -1,6 +1,7 @@
 #!/usr/bin/env python3
 """Types into the built program, PROGRAM, on a terminal of its own."""
 import fcntl
+import glob
 import os
 import pty
 import select
@@ -45,4 +46,8 @@ assert os.stat("home/household.dat").st_mode & 0o777 == 0o600
 
 board = Board("home")
 board.press("", "Nanamma")
+board.press("t\r", "Traded")
+board.press("ws", "Saved")
 board.quit()
+[week_list] = glob.glob("home/week-*.txt")
+assert "UNCLAIMED - Water tanker" in open(week_list).read()

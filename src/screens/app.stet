@@ -1,4 +1,5 @@
 // The whole screen: the board, its keys, and any dialog that's open over it.
+import time { Date }
 import extra/term_ui as ui
 import ../household { Household }
 import ../people { PersonId }
@@ -11,6 +12,7 @@ import ./offers { Offers }
 import ./ratings { Ratings }
 import ./removal { Removal }
 import ./styles
+import ./week_sheet { WeekSheet }
 
 pub type Dialog =
   | job(JobForm)
@@ -19,12 +21,19 @@ pub type Dialog =
   | removal(Removal)
   | ratings(Ratings)
   | offers(Offers)
+  | week(WeekSheet)
 
-pub data App { board: Board, dialog: Dialog? = none, wants_to_quit: Bool = false }
+pub data App {
+  board: Board,
+  dialog: Dialog? = none,
+  // The screens use no files, so they leave these two requests for main to carry out.
+  week_to_save: Date? = none,
+  wants_to_quit: Bool = false,
+}
 
 pub fn App.new(take house: Household) -> App { App { board: Board { house } } }
 
-pub fn App.show(edit self) {
+pub fn App.show(edit self, today: Date) {
   // A notice stays until the next key.
   ui.intercept_keys(_ => {
     @board.notice.clear()
@@ -50,7 +59,7 @@ pub fn App.show(edit self) {
 
   if ui.is_pressed(:left) { @board.move_right(-1) }
   if ui.is_pressed(:right) { @board.move_right(1) }
-  if @board.carried is none { @board_keys() } else { @carrying_keys() }
+  if @board.carried is none { @board_keys(today) } else { @carrying_keys() }
   if @dialog is none { ui.key_help() } else { ui.label("") }
   @show_dialog()
 }
@@ -64,6 +73,7 @@ fn App.show_dialog(edit self) {
     :removal(question) => question.show(edit @board)
     :ratings(screen) => screen.show(edit @board.house)
     :offers(screen) => screen.show(edit @board)
+    :week(sheet) => sheet.show(@board.house, edit @week_to_save)
   }
 
   if is_done { @dialog = none }
@@ -74,7 +84,7 @@ fn App.carrying_keys(edit self) {
   if ui.is_pressed(:escape, help: "put it back") { @board.put_back() }
 }
 
-fn App.board_keys(edit self) {
+fn App.board_keys(edit self, today: Date) {
   if ui.is_pressed(:up) { @board.move_down(-1) }
   if ui.is_pressed(:down) { @board.move_down(1) }
   if ui.is_pressed(:char(' '), help: "move") { @board.pick_up() }
@@ -83,6 +93,7 @@ fn App.board_keys(edit self) {
   if @board.current_lane().owner is some(person) { @person_keys(person) }
   if @board.card() is some(card) { @card_keys(card) }
   if ui.is_pressed(:char('t'), help: "trades") { @dialog = :offers(Offers(@board.house)) }
+  if ui.is_pressed(:char('w'), help: "week") { @dialog = :week(WeekSheet(today)) }
   if ui.is_pressed(:char('q'), help: "quit") { @wants_to_quit = true }
 }
 

@@ -1,4 +1,5 @@
 // Runs the screens with no terminal.
+import time { Date }
 import extra/term_ui as ui
 import extra/tui
 import ../household { Household }
@@ -11,6 +12,8 @@ pub const left = "\x1b[D"
 pub const clear_field = "\x15"
 pub const escape = "\x1b"
 
+const today = Date { year: 2027, month: 1, day: 8 }
+
 pub type Driver { pub state: App, session: ui.Session }
 
 pub fn Driver.new(take house: Household, size: (Int, Int) = (80, 24)) -> Driver {
@@ -18,7 +21,7 @@ pub fn Driver.new(take house: Household, size: (Int, Int) = (80, 24)) -> Driver 
 }
 
 fn Driver.render(edit self) -> tui.Frame {
-  @session.render((edit provider) => with ui.View = edit provider { @state.show() })
+  @session.render((edit provider) => with ui.View = edit provider { @state.show(today) })
 }
 
 // Types the keys, and returns what's then on the screen.
