@@ -5,6 +5,7 @@ import ../household { Household }
 import ../people { PersonId }
 import ./board { Board, Card }
 import ./board_view
+import ./help
 import ./hours_form { HoursForm }
 import ./job_form { JobForm }
 import ./name_form { NameForm }
@@ -22,6 +23,7 @@ pub type Dialog =
   | ratings(Ratings)
   | offers(Offers)
   | week(WeekSheet)
+  | help
 
 pub data App {
   board: Board,
@@ -74,6 +76,7 @@ fn App.show_dialog(edit self) {
     :ratings(screen) => screen.show(edit @board.house)
     :offers(screen) => screen.show(edit @board)
     :week(sheet) => sheet.show(@board.house, edit @week_to_save)
+    :help => help.show()
   }
 
   if is_done { @dialog = none }
@@ -89,11 +92,12 @@ fn App.board_keys(edit self, today: Date) {
   if ui.is_pressed(:down) { @board.move_down(1) }
   if ui.is_pressed(:char(' '), help: "move") { @board.pick_up() }
   if ui.is_pressed(:char('c'), help: "chore") { @dialog = :job(JobForm(:new_chore, @board)) }
-  if ui.is_pressed(:char('a'), help: "person") { @dialog = :name(NameForm(none, @board)) }
+  if ui.is_pressed(:char('a')) { @dialog = :name(NameForm(none, @board)) }
   if @board.current_lane().owner is some(person) { @person_keys(person) }
   if @board.card() is some(card) { @card_keys(card) }
   if ui.is_pressed(:char('t'), help: "trades") { @dialog = :offers(Offers(@board.house)) }
   if ui.is_pressed(:char('w'), help: "week") { @dialog = :week(WeekSheet(today)) }
+  if ui.is_pressed(:char('?'), help: "all keys") { @dialog = :help }
   if ui.is_pressed(:char('q'), help: "quit") { @wants_to_quit = true }
 }
 

@@ -136,6 +136,7 @@ pub fn detail(state: Board) -> Text {
     return "Use ← and → to carry {state.house.chore(id).title()} to a lane."
   }
 
+  if state.house.chores.is_empty() { return "Press a to add a person, or c to add a chore." }
   card = state.card() else return ""
   job = state.house.chore(card.chore).jobs[card.job]
   "{job.label()} · {schedule_text.full_text(job.schedule)}"
