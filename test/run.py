@@ -15,7 +15,7 @@ class Board:
         if self.pid == 0:
             fcntl.ioctl(0, termios.TIOCSWINSZ, struct.pack("HHHH", 24, 80, 0, 0))
             program = os.environ["PROGRAM"]
-            os.execve(program, [program, *arguments], {"TERM": "xterm-256color", "TZ": "IST-5:30"})
+            os.execve(program, [program, *arguments], {"TERM": "xterm-256color"})
 
     def read(self):
         assert select.select([self.terminal], [], [], 30)[0], "the program went quiet"
