@@ -68,6 +68,19 @@ pub fn Household.lanes(self) -> List<Lane> {
   lanes
 }
 
+// Returns another chore that needs this one's owner at the same time, if there is one.
+pub fn Household.clash(self, id: ChoreId) -> ChoreId? {
+  jobs = @chore(id).jobs
+  for other in @chores_of(try @owners.get(id)) {
+    if other == id { continue }
+    for other_job in @chore(other).jobs {
+      if jobs.any(job => job.schedule.overlaps(other_job.schedule)) { return other }
+    }
+  }
+
+  none
+}
+
 pub data Away { hour: Hour }
 
 pub fn Household.give(edit self, id: ChoreId, to: PersonId) {

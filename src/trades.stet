@@ -19,18 +19,6 @@ pub fn Trade.traders(self) -> List<PersonId> {
   traders
 }
 
-// Returns what the person gives up, less what they take on.
-pub fn Trade.relief(self, house: Household, person: PersonId) -> Int {
-  var relief = 0
-  for handover in @handovers {
-    weight = house.chore(handover.chore).weight(person)
-    if handover.from == person { relief += weight }
-    if handover.to == person { relief -= weight }
-  }
-
-  relief
-}
-
 // Returns the household as this trade would leave it, or none if the trade isn't a helpful one.
 pub fn Trade.outcome(self, house: Household) -> Household? {
   // Someone's load is lighter and nobody's is heavier.

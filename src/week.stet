@@ -29,6 +29,15 @@ pub data Schedule { days: Days, start: MinuteOfDay, minutes: Minutes }
 
 pub fn Schedule.weekly_minutes(self) -> Int { @days.size * @minutes }
 
+pub fn Schedule.overlaps(self, other: Schedule) -> Bool {
+  minutes_in_week = 7 * minutes_in_day
+  @days.any(day => other.days.any(other_day => {
+    days_later = Int(other_day) - Int(day)
+    starts_after = (days_later * minutes_in_day + other.start - @start).floor_mod(minutes_in_week)
+    starts_after < @minutes or starts_after + other.minutes > minutes_in_week
+  }))
+}
+
 pub data HomeHours { is_home: [Bool; hours_in_week] = [false; hours_in_week] }
 
 // The minute is counted from the start of `day`, and may fall in the next day.

@@ -22,5 +22,27 @@ test "a job late on Sunday runs into Monday" {
   expect home_only_at([167, 0]).first_hour_away(tanker) is none
 }
 
+fn minutes_taken(schedule: Schedule) -> Set<Int> {
+  var taken = Set<Int>()
+  for day in schedule.days {
+    for minute in 0..schedule.minutes {
+      taken.add((Int(day) * 1440 + schedule.start + minute) % 10080)
+    }
+  }
+
+  taken
+}
+
+test "two jobs overlap if they share a minute" (first: Schedule, second: Schedule) {
+  expect first.overlaps(second) == minutes_taken(first).has_any(minutes_taken(second))
+}
+
+test "a job may start as another ends, even across the end of the week" {
+  late = Schedule { days: [:sunday], start: 23 * 60, minutes: 90 }
+  start = each(29, 30)
+  early = Schedule { days: [:monday], start, minutes: 10 }
+  expect late.overlaps(early) == (start == 29) and early.overlaps(late) == (start == 29)
+}
+
 expect hour_text(55) == "Wed 07:00"
 expect hour_text(167) == "Sun 23:00"

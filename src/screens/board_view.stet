@@ -127,7 +127,12 @@ fn show_card(state: Board, card: Card, is_selected: Bool) {
   }
 
   ui.label("{branch}{job.label()}", style: style)
-  ui.label("{stem}{schedule_text.start_text(job.schedule)}", style: styles.muted)
+  start = schedule_text.start_text(job.schedule)
+  if card.job == 0 and state.house.clash(card.chore) is not none {
+    ui.label("! {start}", style: styles.warning)
+  } else {
+    ui.label("{stem}{start}", style: styles.muted)
+  }
 }
 
 // Spells out the selected job, which its lane may be too narrow for.
@@ -139,5 +144,7 @@ pub fn detail(state: Board) -> Text {
   if state.house.chores.is_empty() { return "Press a to add a person, or c to add a chore." }
   card = state.card() else return ""
   job = state.house.chore(card.chore).jobs[card.job]
-  "{job.label()} · {schedule_text.full_text(job.schedule)}"
+  text = "{job.label()} · {schedule_text.full_text(job.schedule)}"
+  other = state.house.clash(card.chore) else return text
+  "{text} · this chore overlaps {state.house.chore(other).title()}"
 }

@@ -36,8 +36,12 @@ pub fn Offers.show(edit self, edit state: Board) -> Bool {
   is_done
 }
 
+fn outcome(trade: Trade, house: Household) -> Household {
+  trade.outcome(house) else panic("nothing changes while the trades are shown")
+}
+
 fn make_trade(trade: Trade, edit state: Board) {
-  state.house = trade.outcome(state.house) else panic("nothing changes while the trades are shown")
+  state.house = outcome(trade, state.house)
   state.move_down(0)
   moves = trade.handovers.map(
     each => "{state.house.chore(each.chore).title()} to {state.lane_name(each.to)}"
@@ -47,6 +51,7 @@ fn make_trade(trade: Trade, edit state: Board) {
 
 fn Offers.show_offer(self, at: Size, house: Household) {
   trade = @suggested[at]
+  after = outcome(trade, house)
   traders = trade.traders()
   names = traders.map(id => house.person(id).name).join(", ")
   ui.label("{at + 1} of {@suggested.size}: {names}", style: styles.heading)
@@ -54,9 +59,15 @@ fn Offers.show_offer(self, at: Size, house: Household) {
     ui.row(gap: 1, padding: (2, 0), () => {
       ui.label(house.person(person).name, width: :fixed(12))
       ui.text(share_text(trade, person, house), width: :fill)
-      is_lighter = trade.relief(house, person) > 0
+      is_lighter = after.load(person) < house.load(person)
       ui.label(if is_lighter { "lighter" } else { "no change" }, style: Style { bold: is_lighter })
     })
+  }
+
+  for handover in trade.handovers {
+    other = house.chore(after.clash(handover.chore) else continue)
+    (name, taken) = (house.person(handover.to).name, house.chore(handover.chore))
+    ui.text("  ! {name}'s {taken.title()} would overlap {other.title()}.", style: styles.warning)
   }
 
   ui.label("")

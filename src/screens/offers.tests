@@ -1,4 +1,4 @@
-import ../fixtures { rated_house }
+import ../fixtures { monday_chore, rated_house }
 import ./driver { Driver, escape }
 
 test "a trade says who gains, and is made only at Enter" {
@@ -23,4 +23,14 @@ test "no shared screen tells how much someone would gain" {
 
 test "it says whose ratings are missing" {
   expect Driver(rated_house([[5, 1], [0, 3]], [0, 1])).press("t").contains("rating: Padma.")
+}
+
+test "two jobs at once are pointed out, before a trade and after it" {
+  var house = rated_house([[5, 1], [1, 5]], [0, 1])
+  house.give(house.add_chore(monday_chore("Milk", 1)), house.people.keys()[0])
+  var user = Driver(house)
+  expect not user.press(driver.right).contains("!")
+  expect user.press("t").contains("Ravi's Laundry would overlap Milk.")
+  expect user.press("\r").contains("! Mon 01:00")
+  expect user.press(driver.up).contains("this chore overlaps Milk")
 }
