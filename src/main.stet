@@ -33,10 +33,11 @@ type Failure { message: LogLine }
 // `saved` is the household that the folder holds.
 type State { screen: App, saved: Household, save_problem: Text? = none }
 
-fn State.has_changes(self) -> Bool { @screen.board.house != @saved }
+// A save that failed may still have replaced the file, so `saved` can't be trusted after one.
+fn State.needs_save(self) -> Bool { @screen.board.house != @saved or @save_problem is not none }
 
 fn State.save(edit self, path: Path) {
-  if @has_changes() { folder.save(path, @screen.board.house) }
+  if @needs_save() { folder.save(path, @screen.board.house) }
   @saved = @screen.board.house
   @save_problem = none
 }
@@ -56,8 +57,7 @@ fn State.show(edit self, path: Path, today: Date) {
   if @screen.week_to_save.take() is some(monday) { @save_list(path, monday) }
 
   is_quitting = replace(edit @screen.wants_to_quit, false)
-  needs_save = @has_changes() or @save_problem is not none
-  if is_quitting or (needs_save and ui.every("save", save_interval)) {
+  if is_quitting or (@needs_save() and ui.every("save", save_interval)) {
     @save(path) catch e { @save_problem = "{e}" }
   }
 
@@ -111,7 +111,7 @@ fn run(path: Path, wants_sample: Bool) -> ui.Ending {
   ending
 }
 
-fn main() -> u8 {
+pub fn main() -> u8 {
   options = cli.read<Options>("chore-lanes") catch e { return cli.report(e) }
   ending = run(options.folder.path(), options.sample) catch failure {
     return io.report(1, "chore-lanes: {failure.message}")

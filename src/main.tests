@@ -26,11 +26,13 @@ test "Ctrl-C isn't a success" {
   expect main() == 130
 }
 
-test "the terminal is put back after SIGTERM" {
+test "after SIGTERM, the last change is saved and the terminal is put back" {
   run_as_written()  // If the signal were lost, the program would rightly keep running.
   Signals.after(1s, :term)
+  Stdin.after(950ms, " \x1b[C ")
   _ = main()
   expect Terminal.mode is :normal and Signals.exit_signal == :term
+  expect folder.load("home") is some(house) and house.chores_of(none).size == 1
 }
 
 test "it says so if there's no terminal" {
