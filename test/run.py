@@ -4,9 +4,11 @@ import fcntl
 import glob
 import os
 import pty
+import random
 import select
 import struct
 import termios
+import time
 
 
 class Board:
@@ -32,6 +34,11 @@ class Board:
             assert piece, f"it ended without showing {expected!r}: {output!r}"
             output += piece
 
+    def type(self, keys):
+        """Types keys that end at the board, and opens the help to learn that they've been read."""
+        self.press(keys + "?", "unrated")
+        self.press("?", "trades")
+
     def quit(self):
         os.write(self.terminal, b"q")
         while self.read():
@@ -51,3 +58,29 @@ board.press("ws", "Saved")
 board.quit()
 [week_list] = glob.glob("home/week-*.txt")
 assert "UNCLAIMED - Water tanker" in open(week_list).read()
+
+# A very large household is typed in from nothing. Everyone is always home and rates every chore,
+# which leaves the search the most to do.
+PEOPLE, CHORES = 20, 120
+LEFT, RIGHT = "\x1b[D", "\x1b[C"
+dice = random.Random(1)
+board = Board("large")
+board.press("", "Press")
+for person in range(PEOPLE):
+    board.type(f"aPerson {person}\rhdcccccc\r")
+for chore in range(CHORES):
+    carry = dice.choice([LEFT, RIGHT]) * dice.randint(1, PEOPLE // 2)
+    board.type(f"cJob {chore}\rdaily\r{chore % 24}\r{dice.randint(10, 60)}\r {carry} ")
+board.type("cSpare\rsun\r9\r10\r")
+for person in range(PEOPLE):
+    ratings = "".join(dice.choices("12345", k=CHORES + 1))
+    board.type(f"{RIGHT}r1234\r1234\r{ratings}\r")
+start = time.monotonic()
+board.press("t", "lighter")
+print(f"the search took {time.monotonic() - start:.2f} s")
+board.press("\r", "Traded")
+board.press("ws", "Saved")
+board.quit()
+[week_list] = glob.glob("large/week-*.txt")
+text = open(week_list).read()
+assert (text.count("Person"), text.count("UNCLAIMED")) == (7 * CHORES, 1)

@@ -31,3 +31,14 @@ test "whatever is pressed, each chore is in one lane, and the household can be s
     expect bytes.try_decode<Household>(bytes.encode(house)) == house
   }
 }
+
+test "every dialog can be drawn on a cramped screen" {
+  var user = Driver(rated_house([[5, 1], [1, 5]], [0, 1]), each((0, 0), (3, 2), (24, 6)))
+  _ = user.press(driver.right)
+  for keys in ["t", "w", "h", "e", "n", "x", "?", "r", "r1234\r1234\r"] {
+    _ = user.press(keys)
+    expect user.state.dialog is not none
+    _ = user.press(escape)
+    expect user.state.dialog is none
+  }
+}
