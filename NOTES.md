@@ -7,6 +7,8 @@
 - **Can the planning or shopping have a different owner from its chore?** Taken as no. It has its
   own time and its own rating, but it moves with its chore, so that the unseen work is never left
   behind with the last owner.
+- **May one person have two jobs at the same time?** Taken as yes, since some go together, like
+  laundry and cooking. The board and the suggested trades mark an overlap with `!`.
 
 ## Rules that must always hold
 1. Every chore is in exactly one lane: its one owner's, or Unclaimed.
@@ -14,4 +16,25 @@
 3. A suggested trade makes someone's load lighter and nobody's heavier, by their own ratings.
 4. My load goes by my ratings and nobody else's, and it counts the planning and shopping.
 5. Nobody else is shown my ratings.
-6. What the family has saved isn't lost or written over, whatever goes wrong.
+6. The saved board isn't lost to a crash, a full disk or a second copy of the program.
+
+## Other rules
+- Every job has days, a start and a length of up to a day. It may run past midnight, and from Sunday
+  into Monday.
+- Hours at home are whole hours, and the same every week. They aren't private, and need no PIN. A
+  new person is away until they give theirs.
+- A chore becomes unclaimed if its owner is removed, or if a change of hours or times would leave
+  them away for any of it. The screen says so.
+- No rating is guessed. A load that leaves out an unrated job ends in `+?`, and a chore is traded
+  only between people who have rated all of it. It can still be moved by hand.
+- A suggested trade moves two or three chores, and never an unclaimed one. The list has each chore's
+  best trade, by the total that it takes off the loads, with the best first.
+- A trade says whose load gets lighter, but not by how much. Anyone at the keyboard can make it.
+- A PIN has at least four characters. Anyone can replace one that's forgotten, which erases that
+  person's ratings. The ratings screen closes when its cursor hasn't moved for two minutes.
+- No two people have the same name, whatever its case.
+- A week starts on Monday, by the computer's time zone. Any week's list shows the lanes as they are
+  now, with no ratings or loads. Saving it again replaces that week's file.
+- One copy of the program can have a folder open at a time. A household that can't be read is left
+  alone, and `--sample` never replaces a saved one.
+- A save that fails is shown and tried again. Until it works, `q` doesn't quit, but Ctrl-C does.

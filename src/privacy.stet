@@ -1,4 +1,5 @@
-// The only way for a screen to read a rating, which package.stet enforces.
+// Gives out a person's ratings in return for their PIN. package.stet keeps every other module from
+// calling `Job.rating_by`.
 import ./chores { Job, Rating }
 import ./household { Household }
 import ./people { PersonId }
