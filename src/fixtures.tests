@@ -4,12 +4,14 @@ import ./household { Household }
 import ./people { Person }
 import ./week { HomeHours, Schedule }
 
-// Returns someone who is always home, apart from these hours of the week.
-pub fn person(name: Str, away: [Int] = []) -> Person {
+// Returns the hours of someone who is always home, apart from these hours of the week.
+pub fn home_except(away: [Int]) -> HomeHours {
   var home = HomeHours { is_home: [true; week.hours_in_week] }
   for hour in away { home.is_home[hour] = false }
-  Person { name, home }
+  home
 }
+
+pub fn person(name: Str, away: [Int] = []) -> Person { Person { name, home: home_except(away) } }
 
 pub fn monday_job(kind: Kind, title: Str, hour: Int, minutes: Int = 60) -> Job {
   Job(kind, title, Schedule { days: [:monday], start: hour * 60, minutes })

@@ -1,9 +1,10 @@
 // The family, its chores, and who owns each. This module knows nothing of screens or files.
 import bytes { Bytes }
 import ./chores { Chore, ChoreId, Rating, chore_burden, fits }
+import ./names { Name }
 import ./people { Person, PersonId }
 import ./pins { Pin }
-import ./week { Hour }
+import ./week { HomeHours, Hour }
 
 pub type Household {
   pub readonly people: Map<PersonId, Person> = Map(),
@@ -109,14 +110,40 @@ pub fn Household.add_person(edit self, take person: Person) -> PersonId {
   id
 }
 
-// Any chore that the person is no longer home for becomes unclaimed.
-pub fn Household.update_person(edit self, id: PersonId, take person: Person) {
+spec fn keeps_other_people(before: Household, after: Household, id: PersonId) -> Bool {
+  every other: PersonId {
+    other == id or after.people.get(other) == before.people.get(other)
+  }
+}
+
+pub fn Household.rename(edit self, id: PersonId, take name: Name) {
   require @people.has(id)
 
-  @owners.retain(
-    (chore, owner) => owner != id or @chores[chore].first_hour_away(person.home) is none
-  )
-  @people[id] = person
+  claim @people.get(id) == Person { ..old @people[id], name }
+  claim keeps_other_people(old self, self, id)
+  claim identical(@chores, old @chores) and identical(@owners, old @owners)
+
+  @people[id].name = name
+}
+
+pub fn Household.set_hours(edit self, id: PersonId, home: HomeHours) {
+  require @people.has(id)
+
+  claim @people.get(id) == Person { ..old @people[id], home }
+  claim keeps_other_people(old self, self, id)
+  claim identical(@chores, old @chores)
+
+  // Just the chores that the person is no longer home for become unclaimed.
+  claim every chore_id, chore in @chores {
+    if (old @owners).get(chore_id) == id and not fits(chore, home) {
+      not @owners.has(chore_id)
+    } else {
+      @owners.get(chore_id) == (old @owners).get(chore_id)
+    }
+  }
+
+  @owners.retain((chore, owner) => owner != id or @chores[chore].first_hour_away(home) is none)
+  @people[id].home = home
 }
 
 // The person's chores become unclaimed.

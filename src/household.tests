@@ -1,4 +1,4 @@
-import ./fixtures { dinner_with_shopping, monday_chore, person }
+import ./fixtures { dinner_with_shopping, home_except, monday_chore, person }
 
 fn lane_sizes(house: Household) -> List<Int> { house.lanes().map(lane => lane.chores.size) }
 
@@ -28,7 +28,7 @@ test "new hours unclaim just the chores that their owner would miss" {
   milk = house.add_chore(monday_chore("Milk", 6))
   laundry = house.add_chore(monday_chore("Laundry", 10))
   for (id, owner) in [(dinner, ravi), (milk, ravi), (laundry, padma)] { house.give(id, owner) }
-  house.update_person(ravi, person("Ravi", away: [10]))
+  house.set_hours(ravi, home_except([10]))
   expect house.lanes().map(lane => lane.chores) == [[dinner], [milk], [laundry]]
 }
 

@@ -1,4 +1,4 @@
-import ./fixtures { monday_chore, person, rated_house }
+import ./fixtures { home_except, monday_chore, person, rated_house }
 
 fn moves_suggested(house: Household) -> List<Text> {
   suggest(house).map(trade => {
@@ -28,7 +28,7 @@ test "someone who gains from a swap can take a chore off a third person" {
 test "a swap isn't suggested to someone who'd be away" {
   var house = rated_house([[5, 1], [1, 5]], [0, 1])
   expect moves_suggested(house) == ["Dishes to Padma, Laundry to Ravi"]
-  house.update_person(house.people.keys()[1], person("Padma", away: [0]))
+  house.set_hours(house.people.keys()[1], home_except([0]))
   expect suggest(house).is_empty()
 }
 

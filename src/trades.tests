@@ -1,4 +1,4 @@
-import ./fixtures { person, rated_house }
+import ./fixtures { home_except, person, rated_house }
 
 // Each person hands the chore that has their own number to the next person.
 fn rotation(house: Household) -> Trade {
@@ -42,7 +42,7 @@ test "a trade is refused once the household has moved on" {
   swap = rotation(house)
   dishes = swap.handovers[0]
   match each(0..4) {
-    0 => house.update_person(dishes.to, person("Padma", away: [0]))
+    0 => house.set_hours(dishes.to, home_except([0]))
     1 => house.unclaim(dishes.chore)
     2 => house.remove_chore(dishes.chore)
     else => house.remove_person(dishes.to)

@@ -1,7 +1,7 @@
 // A grid of the week, on which a person marks the hours when they're home.
 import extra/term_ui as ui
 import extra/tui { Frame, Style }
-import ../people { Person, PersonId }
+import ../people { PersonId }
 import ../week { Day, HomeHours, Hour, hours_in_week }
 import ./board { Board }
 import ./styles
@@ -26,7 +26,7 @@ pub fn HoursForm.show(edit self, edit state: Board) -> Bool {
 
     @editing_keys()
     if ui.is_pressed(:enter, help: "save") {
-      state.house.update_person(@person, Person { ..state.house.person(@person), home: @home })
+      state.house.set_hours(@person, @home)
       state.select_lane(@person)
       if not missed.is_empty() { state.notice = "Now unclaimed: {missed}." }
       is_done = true

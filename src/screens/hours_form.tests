@@ -1,5 +1,6 @@
 import ../fixtures { rated_house }
 import ../household { Household }
+import ../sample
 import ./driver { Driver, down, escape, right }
 
 test "an office week takes a few keys" {
@@ -17,4 +18,12 @@ test "hours that would cost someone a chore say so before they're saved" {
   _ = user.press(escape)
   expect user.house() == house
   expect user.press("ha\r").contains("Now unclaimed: Dishes.") and user.lane_sizes() == [1, 1]
+}
+
+test "saving someone's hours keeps their PIN" {
+  var user = Driver(sample.family())
+  _ = user.press("{right}ha\r")
+  expect user.house() != sample.family()
+  _ = user.press("hh\r")
+  expect user.house() == sample.family()
 }

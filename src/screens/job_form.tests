@@ -1,4 +1,4 @@
-import ../fixtures { dinner_with_shopping, person, rated_house }
+import ../fixtures { dinner_with_shopping, home_except, rated_house }
 import ../household { Household }
 import ./driver { Driver, clear_field, escape, right }
 
@@ -26,7 +26,7 @@ test "an edit keeps the owner and the ratings, and Escape drops it" {
 
 test "planning that the owner would be away for unclaims the chore, and says so" {
   var house = rated_house([[3]], [0])
-  house.update_person(house.people.keys()[0], person("Ravi", away: [10]))
+  house.set_hours(house.people.keys()[0], home_except([10]))
   var user = Driver(house)
   screen = user.press("{right}pRota\rmon\r10\r5\r")
   expect screen.contains("Dishes is now unclaimed, since Ravi is away Mon 10:00.")

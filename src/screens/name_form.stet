@@ -42,7 +42,7 @@ fn NameForm.submit(self, edit state: Board) {
   }
 
   if @person is some(id) {
-    state.house.update_person(id, Person { ..state.house.person(id), name })
+    state.house.rename(id, name)
   } else {
     id = state.house.add_person(Person { name })
     state.select_lane(id)
