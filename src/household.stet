@@ -82,6 +82,25 @@ pub fn Household.clash(self, id: ChoreId) -> ChoreId? {
   none
 }
 
+// Each change below says what it does, and uses these to say what it leaves alone.
+spec fn keeps_other_people(before: Household, after: Household, id: PersonId) -> Bool {
+  every other: PersonId {
+    other == id or after.people.get(other) == before.people.get(other)
+  }
+}
+
+spec fn keeps_other_chores(before: Household, after: Household, id: ChoreId) -> Bool {
+  every other: ChoreId {
+    other == id or identical(after.chores.get(other), before.chores.get(other))
+  }
+}
+
+spec fn keeps_other_owners(before: Household, after: Household, id: ChoreId) -> Bool {
+  every other: ChoreId {
+    other == id or after.owners.get(other) == before.owners.get(other)
+  }
+}
+
 pub data Away { hour: Hour }
 
 pub fn Household.give(edit self, id: ChoreId, to: PersonId) {
@@ -89,31 +108,29 @@ pub fn Household.give(edit self, id: ChoreId, to: PersonId) {
 
   claim succeeds == fits(old @chores[id], old @people[to].home)
   claim if succeeds { @owners.get(id) == to } else { identical(self, old self) }
-  claim every other: ChoreId {
-    other == id or @owners.get(other) == (old @owners).get(other)
-  }
-
+  claim keeps_other_owners(old self, self, id)
   claim identical(@chores, old @chores) and identical(@people, old @people)
 
   if @chore(id).first_hour_away(@person(to).home) is some(hour) { fail Away { hour } }
   @owners[id] = to
 }
 
-pub fn Household.unclaim(edit self, id: ChoreId) { _ = @owners.swap_remove(id) }
+pub fn Household.unclaim(edit self, id: ChoreId) {
+  claim not @owners.has(id) and keeps_other_owners(old self, self, id)
+  claim identical(@chores, old @chores) and identical(@people, old @people)
+
+  _ = @owners.swap_remove(id)
+}
 
 pub fn Household.add_person(edit self, take person: Person) -> PersonId {
-  claim not (old @people).has(result)
+  claim not (old @people).has(result) and @people.get(result) == old person
+  claim keeps_other_people(old self, self, result)
+  claim identical(@chores, old @chores) and identical(@owners, old @owners)
 
   id = PersonId(@next_id)
   @next_id += 1
   @people[id] = person
   id
-}
-
-spec fn keeps_other_people(before: Household, after: Household, id: PersonId) -> Bool {
-  every other: PersonId {
-    other == id or after.people.get(other) == before.people.get(other)
-  }
 }
 
 pub fn Household.rename(edit self, id: PersonId, take name: Name) {
@@ -156,6 +173,9 @@ pub fn Household.remove_person(edit self, id: PersonId) {
 // A new chore is unclaimed.
 pub fn Household.add_chore(edit self, take chore: Chore) -> ChoreId {
   claim not (old @chores).has(result) and not @owners.has(result)
+  claim identical(@chores.get(result), some(old chore))
+    and keeps_other_chores(old self, self, result)
+  claim identical(@people, old @people) and identical(@owners, old @owners)
 
   id = ChoreId(@next_id)
   @next_id += 1
@@ -163,9 +183,18 @@ pub fn Household.add_chore(edit self, take chore: Chore) -> ChoreId {
   id
 }
 
-// The chore becomes unclaimed if its owner isn't home for all of it any more.
 pub fn Household.update_chore(edit self, id: ChoreId, take chore: Chore) {
   require @chores.has(id)
+
+  claim identical(@chores.get(id), some(old chore)) and keeps_other_chores(old self, self, id)
+  claim keeps_other_owners(old self, self, id) and identical(@people, old @people)
+
+  // The chore keeps its owner if they're home for all of it, and is otherwise unclaimed.
+  claim if (old @owners).get(id) is some(owner) and fits(old chore, old @people[owner].home) {
+    @owners.get(id) == owner
+  } else {
+    not @owners.has(id)
+  }
 
   if @owners.get(id) is some(owner) and chore.first_hour_away(@person(owner).home) is not none {
     @unclaim(id)
@@ -175,6 +204,9 @@ pub fn Household.update_chore(edit self, id: ChoreId, take chore: Chore) {
 }
 
 pub fn Household.remove_chore(edit self, id: ChoreId) {
+  claim not @chores.has(id) and keeps_other_chores(old self, self, id)
+  claim keeps_other_owners(old self, self, id) and identical(@people, old @people)
+
   @unclaim(id)
   @chores.retain((other, _) => other != id)
 }
