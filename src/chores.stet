@@ -32,11 +32,18 @@ pub fn Job.label(self) -> Text { "{@kind.prefix}{@title}" }
 
 pub fn Job.rating_by(self, person: PersonId) -> Rating? { @ratings.get(person) }
 
+// The two jobs differ in nothing, unless it's this person's rating.
+pub spec fn is_same_but_for_rating(before: Job, after: Job, person: PersonId) -> Bool {
+  after.kind == before.kind
+    and after.title == before.title
+    and after.schedule == before.schedule
+    and every other: PersonId {
+      other == person or after.ratings.get(other) == before.ratings.get(other)
+    }
+}
+
 pub fn Job.rate(edit self, person: PersonId, rating: Rating) {
-  claim @rating_by(person) == rating
-  claim every other: PersonId {
-    other == person or @rating_by(other) == (old self).rating_by(other)
-  }
+  claim @rating_by(person) == rating and is_same_but_for_rating(old self, self, person)
 
   @ratings[person] = rating
 }
@@ -87,8 +94,15 @@ pub fn Chore.weight(self, person: PersonId) -> Int {
   total
 }
 
+pub spec fn is_same_but_for_ratings(before: Chore, after: Chore, person: PersonId) -> Bool {
+  after.jobs.size == before.jobs.size and every at in 0..before.jobs.size {
+    is_same_but_for_rating(before.jobs[at], after.jobs[at], person)
+  }
+}
+
 pub fn Chore.forget_ratings(edit self, person: PersonId) {
   claim every job in @jobs { job.rating_by(person) is none }
+  claim is_same_but_for_ratings(old self, self, person)
   claim every home: HomeHours {
     if fits(old self, home) { fits(self, home) }
   }

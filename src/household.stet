@@ -1,6 +1,6 @@
 // The family, its chores, and who owns each. This module knows nothing of screens or files.
 import bytes { Bytes }
-import ./chores { Chore, ChoreId, Rating, chore_burden, fits }
+import ./chores { Chore, ChoreId, Rating, chore_burden, fits, is_same_but_for_ratings }
 import ./names { Name }
 import ./people { Person, PersonId }
 import ./pins { Pin }
@@ -23,6 +23,13 @@ pub type Household {
   // No id is used twice.
   claim every id, _ in @people { Int(id) < @next_id }
   claim every id, _ in @chores { Int(id) < @next_id }
+
+  // Whatever replaces or drops a PIN erases the ratings that were behind it.
+  claim every method {
+    every id, person in old @people {
+      (@people.get(id) is some(now) and now.pin == person.pin) or has_no_ratings(self, id)
+    }
+  }
 
 pub Household is Bytes { is_saved = true }
 
@@ -101,6 +108,19 @@ spec fn keeps_other_owners(before: Household, after: Household, id: ChoreId) -> 
   }
 }
 
+// Every chore is as it was, apart from this person's ratings of it.
+spec fn keeps_all_but_ratings(before: Household, after: Household, person: PersonId) -> Bool {
+  (every id, _ in after.chores { before.chores.has(id) }) and every id, chore in before.chores {
+    after.chores.get(id) is some(now) and is_same_but_for_ratings(chore, now, person)
+  }
+}
+
+spec fn has_no_ratings(house: Household, person: PersonId) -> Bool {
+  every _, chore in house.chores {
+    every job in chore.jobs { job.rating_by(person) is none }
+  }
+}
+
 pub data Away { hour: Hour }
 
 pub fn Household.give(edit self, id: ChoreId, to: PersonId) {
@@ -163,8 +183,19 @@ pub fn Household.set_hours(edit self, id: PersonId, home: HomeHours) {
   @people[id].home = home
 }
 
-// The person's chores become unclaimed.
 pub fn Household.remove_person(edit self, id: PersonId) {
+  claim not @people.has(id) and keeps_other_people(old self, self, id)
+  claim has_no_ratings(self, id) and keeps_all_but_ratings(old self, self, id)
+
+  // The person's chores become unclaimed, and nobody else's do.
+  claim every chore: ChoreId {
+    if (old @owners).get(chore) == id {
+      not @owners.has(chore)
+    } else {
+      @owners.get(chore) == (old @owners).get(chore)
+    }
+  }
+
   @forget_ratings(id)
   @owners.retain((_, owner) => owner != id)
   @people.retain((other, _) => other != id)
@@ -214,6 +245,14 @@ pub fn Household.remove_chore(edit self, id: ChoreId) {
 pub fn Household.rate(edit self, person: PersonId, id: ChoreId, job: Size, rating: Rating) {
   require @chores.get(id) is some(chore) and job < chore.jobs.size
 
+  claim keeps_all_but_ratings(old self, self, person) and keeps_other_chores(old self, self, id)
+  claim every at, each in @chores[id].jobs {
+    each.rating_by(person)
+      == if at == job { some(rating) } else { (old @chores)[id].jobs[at].rating_by(person) }
+  }
+
+  claim identical(@people, old @people) and identical(@owners, old @owners)
+
   @chores[id].jobs[job].rate(person, rating)
 }
 
@@ -221,15 +260,17 @@ pub fn Household.rate(edit self, person: PersonId, id: ChoreId, job: Size, ratin
 pub fn Household.set_pin(edit self, person: PersonId, take pin: Pin) {
   require @people.has(person)
 
-  claim every _, chore in @chores {
-    every job in chore.jobs { job.rating_by(person) is none }
-  }
+  claim has_no_ratings(self, person) and keeps_all_but_ratings(old self, self, person)
+  claim @people.get(person) == Person { ..old @people[person], pin }
+  claim keeps_other_people(old self, self, person) and identical(@owners, old @owners)
 
   @forget_ratings(person)
   @people[person].pin = pin
 }
 
 fn Household.forget_ratings(edit self, person: PersonId) {
+  claim has_no_ratings(self, person) and keeps_all_but_ratings(old self, self, person)
+
   for _, edit chore in @chores { chore.forget_ratings(person) }
 }
 
