@@ -51,6 +51,8 @@ pub fn Household.chores_of(self, owner: PersonId?) -> List<ChoreId> {
     result.has(id) == (@chores.has(id) and @owners.get(id) == owner)
   }
 
+  claim every id in result { result.count(other => other == id) == 1 }
+
   @chores.keys().filter(id => @owners.get(id) == owner)
 }
 
@@ -64,7 +66,11 @@ pub fn Household.lanes(self) -> List<Lane> {
   }
 
   claim every lane in result {
-    every id in lane.chores { @owners.get(id) == lane.owner }
+    every id in lane.chores {
+      @chores.has(id)
+        and @owners.get(id) == lane.owner
+        and lane.chores.count(other => other == id) == 1
+    }
   }
 
   claim every i in 0..result.size {
@@ -294,5 +300,9 @@ pub fn Household.load(self, person: PersonId) -> Int {
 
 // Returns whether the person's load leaves out a job that they own but haven't rated.
 pub fn Household.has_unrated_load(self, person: PersonId) -> Bool {
+  claim result == any id, chore in @chores {
+    @owners.get(id) == person and any job in chore.jobs { job.rating_by(person) is none }
+  }
+
   @chores.any((id, chore) => @owners.get(id) == person and not chore.is_rated_by(person))
 }

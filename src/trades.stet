@@ -9,6 +9,10 @@ pub data Trade { handovers: List<Handover> }
 
 pub fn Trade.traders(self) -> List<PersonId> {
   claim every handover in @handovers { result.has(handover.from) and result.has(handover.to) }
+  claim every person in result {
+    result.count(other => other == person) == 1
+      and any handover in @handovers { handover.from == person or handover.to == person }
+  }
 
   var traders = List<PersonId>()
   for handover in @handovers {
@@ -25,6 +29,16 @@ pub fn Trade.outcome(self, house: Household) -> Household? {
   claim if result is some(after) {
     (any person, _ in house.people { burden_of(after, person) < burden_of(house, person) })
       and every person, _ in house.people { burden_of(after, person) <= burden_of(house, person) }
+  }
+
+  // It's among two or three people, and each gives up only what they own and have rated.
+  claim if result is not none {
+    2 <= @traders().size <= 3 and every handover in @handovers {
+      house.owners.get(handover.chore) == handover.from
+        and every job in house.chores[handover.chore].jobs {
+          job.rating_by(handover.from) is not none
+        }
+    }
   }
 
   // Whoever takes a chore is home for it. They've rated it too, or it would seem to weigh nothing.

@@ -50,3 +50,9 @@ test "a trade is refused once the household has moved on" {
 
   expect swap.outcome(house) is none
 }
+
+test "a trade can't list a chore twice" {
+  house = rated_house([[5, 1], [1, 5]], [0, 1])
+  swap = rotation(house).handovers
+  expect Trade { handovers: swap + [swap[0]] }.outcome(house) is none
+}

@@ -1,5 +1,5 @@
 // The household, and where the family is looking in it. board_view.stet draws this.
-import ../chores { Chore, ChoreId }
+import ../chores { Chore, ChoreId, fits }
 import ../household { Household, Lane }
 import ../people { PersonId }
 import ../week { Hour }
@@ -37,6 +37,12 @@ pub fn Board.move_down(edit self, rows: Int) {
 
 // The lanes wrap around. A carried chore passes over anyone who'd be away for it.
 pub fn Board.move_right(edit self, step: Int) {
+  claim if @carried is some(id) and @current_lane().owner is some(owner) {
+    @house.chores.get(id) is some(chore)
+      and @house.people.get(owner) is some(person)
+      and fits(chore, person.home)
+  }
+
   lanes = @house.lanes()
   loop {
     @lane = (@lane + step).floor_mod(lanes.size)
