@@ -6,3 +6,12 @@ limits src/main.stet
   may read /etc/localtime, /usr/share/zoneinfo
   // A screen has to ask src/privacy for a rating, which takes that person's PIN.
   only src/privacy may use src/chores.Job.rating_by
+  only src/screens/pin_form may use src/privacy.unlock, src/household.Household.set_pin
+  only src/screens/ratings may use src/privacy.Access.rating
+  only src/screens/ratings, src/sample may use src/household.Household.rate
+  only src/household, src/sample may use src/chores.Job.rate
+  // A rating can be worked out from a chore's weight, from a load before and after a trade, or from
+  // the saved bytes.
+  only src/household, src/search may use src/chores.Chore.weight
+  only src/trades, src/screens/board_view may use src/household.Household.load
+  only src/folder may use bytes.encode, bytes.encode_to

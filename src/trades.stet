@@ -79,3 +79,10 @@ pub fn Trade.outcome(self, house: Household) -> Household? {
   if house.people.all((person, _) => after.load(person) == house.load(person)) { return none }
   after
 }
+
+// Says whether a load got lighter, and keeps the amount from the screens.
+pub fn is_lighter(person: PersonId, before: Household, after: Household) -> Bool {
+  claim result == (burden_of(after, person) < burden_of(before, person))
+
+  after.load(person) < before.load(person)
+}

@@ -59,7 +59,7 @@ fn Offers.show_offer(self, at: Size, house: Household) {
     ui.row(gap: 1, padding: (2, 0), () => {
       ui.label(house.person(person).name, width: :fixed(12))
       ui.text(share_text(trade, person, house), width: :fill)
-      is_lighter = after.load(person) < house.load(person)
+      is_lighter = trades.is_lighter(person, house, after)
       ui.label(if is_lighter { "lighter" } else { "no change" }, style: Style { bold: is_lighter })
     })
   }
