@@ -1,8 +1,10 @@
 // People and chores for the tests of several modules.
+import random
 import ./chores { Chore, Job, Kind }
 import ./household { Household }
-import ./people { Person }
-import ./week { HomeHours, Schedule }
+import ./people { Person, PersonId }
+import ./pins { Pin }
+import ./week { Day, HomeHours, Schedule }
 
 // Returns the hours of someone who is always home, apart from these hours of the week.
 pub fn home_except(away: [Int]) -> HomeHours {
@@ -40,6 +42,49 @@ pub fn rated_house(ratings: [List<Int>], owners: [Int]) -> Household {
     house.give(id, members[owner])
     for row, member in members {
       if ratings[row][number] != 0 { house.rate(member, id, 0, ratings[row][number]) }
+    }
+  }
+
+  house
+}
+
+// The PIN that someone has in a `random_house`.
+pub fn pin_of(member: PersonId) -> Text { "{1000 + Int(member)}" }
+
+// Each job takes 420 minutes a week, which any number of days divides. So ratings can change places
+// within a lane, and leave its load as it was.
+fn random_job(edit dice: random.Rng, kind: Kind, title: Str) -> Job {
+  count = dice.between(1, 7)
+  days = dice.sample(Day.all, count).sorted_by(day => Int(day))
+  Job(kind, title, Schedule { days, start: dice.below(1440), minutes: 420 / count })
+}
+
+// Returns a household with some of everything: hours away, planning and shopping, unrated jobs and
+// unclaimed chores. No two of its jobs have the same title.
+pub fn random_house(seed: u64, people_count: Size, chore_count: Size) -> Household {
+  var dice = random.new(seed), house = Household()
+  for number in 0..people_count {
+    away = [dice.below(week.hours_in_week), dice.below(week.hours_in_week)]
+    member = house.add_person(person("Kin {number.zero_pad(2)}", away))
+    house.set_pin(member, Pin(pin_of(member), []))
+  }
+
+  members = house.people.keys()
+  for number in 0..chore_count {
+    var jobs = List<Job>()
+    for kind in Kind.all {
+      if kind is not :doing and dice.chance(0.6) { continue }
+      var job = random_job(edit dice, kind, "{kind.name[..4]} {number.zero_pad(2)}")
+      for member in members {
+        if dice.chance(0.95) { job.rate(member, dice.between(1, 5)) }
+      }
+
+      jobs.push(job)
+    }
+
+    id = house.add_chore(Chore { jobs })
+    if dice.chance(0.9) and dice.choice(members) is some(owner) {
+      house.give(id, owner) catch household.Away(_) {}
     }
   }
 

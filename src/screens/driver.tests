@@ -30,6 +30,9 @@ pub fn Driver.press(edit self, keys: Str) -> Text {
   @render().text()
 }
 
+// Returns what's on the screen with its colors and styles, which could give something away too.
+pub fn Driver.styled_screen(edit self) -> List<List<tui.Run>> { @render().runs() }
+
 pub fn Driver.wait(edit self, time: Duration) { @session.advance(time) }
 
 pub fn Driver.highlighted(edit self) -> Text { ui.highlighted_text(@render()).trim() }

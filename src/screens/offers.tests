@@ -1,4 +1,5 @@
-import ../fixtures { monday_chore, rated_house }
+import extra/tui
+import ../fixtures { monday_chore, random_house, rated_house }
 import ./driver { Driver, escape }
 
 test "a trade says who gains, and is made only at Enter" {
@@ -19,6 +20,46 @@ test "no shared screen tells how much someone would gain" {
   keys = each("", "{driver.right} {driver.right}", "t")
   expect Driver(rated_house([[5, 1], [1, 3]], [0, 1])).press(keys)
     == Driver(rated_house([[5, 4], [2, 3]], [0, 1])).press(keys)
+}
+
+// Draws the dialog without the board, whose loads would show around it.
+fn offer_screen(trade: Trade, house: Household) -> List<List<tui.Run>> {
+  var session = ui.Session.new((100, 20)), offers = Offers { suggested: [trade] }
+  var state = Board { house }
+  frame =
+    session.render((edit provider) => with ui.View = edit provider { _ = offers.show(edit state) })
+
+  frame.runs()
+}
+
+// Changes every rating that it can, while the trade still lightens the same people's loads.
+fn with_other_ratings(house: Household, trade: Trade) -> Household {
+  var twin = copy house
+  after = outcome(trade, house)
+  for person in house.people.keys() {
+    is_lighter = after.load(person) < house.load(person)
+    for id, chore in house.chores {
+      gives = trade.handovers.any(each => each.chore == id and each.from == person)
+      takes = trade.handovers.any(each => each.chore == id and each.to == person)
+      if (gives or takes) and not is_lighter { continue }
+      for at, job in chore.jobs {
+        rating = job.rating_by(person) else continue
+        twin.rate(person, id, at, if gives { 5 } else if takes { 1 } else { rating % 5 + 1 })
+      }
+    }
+  }
+
+  twin
+}
+
+test "a trade looks the same, however much each person gains" {
+  (people_count, chore_count) = each((3, 10), (7, 16), (20, 24))
+  house = random_house(1, people_count, chore_count)
+  suggested = search.suggest(house)
+  expect suggested.size >= 3
+  for trade in suggested {
+    expect offer_screen(trade, house) == offer_screen(trade, with_other_ratings(house, trade))
+  }
 }
 
 test "it says whose ratings are missing" {
