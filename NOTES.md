@@ -37,4 +37,7 @@
   now, with no ratings or loads. Saving it again replaces that week's file.
 - One copy of the program can have a folder open at a time. A household that can't be read is left
   alone, and `--sample` never replaces a saved one.
+- The saved file has a checksum, and one that doesn't match counts as unreadable. A file from before
+  there were checksums still opens, unchecked, and gets one at its next change. That earlier version
+  of the program can't open it after that.
 - A save that fails is shown and tried again. Until it works, `q` doesn't quit, but Ctrl-C does.

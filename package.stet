@@ -14,4 +14,5 @@ limits src/main.stet
   // the saved bytes.
   only src/household, src/search may use src/chores.Chore.weight
   only src/trades, src/screens/board_view may use src/household.Household.load
-  only src/folder may use bytes.encode, bytes.encode_to
+  only src/household_file may use bytes.encode, bytes.encode_to
+  only src/folder may use src/household_file.encode

@@ -1,16 +1,16 @@
 // The family's folder, which holds the household and the weeks' lists.
-import bytes
 import io
 import time { Date }
 import ./household { Household }
+import ./household_file
 
-const household_file = "household.dat"
+const file_name = "household.dat"
 
 pub data Unreadable {}
 
 pub Unreadable is Shown {
   fn text(self) -> LogLine {
-    "{household_file} is damaged or from a newer version, so it was left alone"
+    "{file_name} is damaged or from a newer version, so it was left alone"
   }
 }
 
@@ -22,19 +22,15 @@ pub fn lock(folder: Path) -> io.Lock {
 
 // Returns none if no household has been saved here.
 pub fn load(folder: Path) -> Household? {
-  saved = io.read("{folder}/{household_file}") catch io.Error { reason: :missing, .. } {
-    return none
-  }
+  saved = io.read("{folder}/{file_name}") catch io.Error { reason: :missing, .. } { return none }
 
-  bytes.try_decode<Household>(saved) else fail Unreadable {}
+  household_file.decode(saved) else fail Unreadable {}
 }
 
 // The file has everyone's ratings, so the machine's other users can't read it.
 pub fn save(folder: Path, house: Household) {
-  io.save_private("{folder}/{household_file}", bytes.encode(house))
+  io.save_private("{folder}/{file_name}", household_file.encode(house))
 }
-
-claim every house: Household { bytes.try_decode<Household>(bytes.encode(house)) == house }
 
 pub fn list_name(monday: Date) -> Text { "week-{monday}.txt" }
 

@@ -12,11 +12,25 @@ test "a new folder is empty, and then gives back what was saved" {
 }
 
 test "a file that's cut short isn't taken for a smaller household" {
-  saved = bytes.encode(rated_house([[5, 1], [1, 5]], [0, 1]))
+  saved = household_file.encode(rated_house([[5, 1], [1, 5]], [0, 1]))
   io.make_folders("home")
   for size in 0..saved.size {
     Fs.files["home/household.dat"] = copy saved[..size]
     expect load("home") fails Unreadable {}
+  }
+}
+
+test "a file with any one bit flipped is said to be damaged" {
+  io.make_folders("home")
+  save("home", rated_house([[5, 1], [1, 5]], [0, 1]))
+  saved = Fs.files["home/household.dat"]
+  for at in 0..saved.size {
+    for bit in 0..8 {
+      var damaged = copy saved
+      damaged[at] ^= 1 << bit
+      Fs.files["home/household.dat"] = damaged
+      expect load("home") fails Unreadable {}
+    }
   }
 }
 

@@ -1,0 +1,28 @@
+import codec
+import ./sample
+
+// The sample, as the first version saved it.
+const before_checksums: [u8] = embed "golden/before_checksums.dat"
+
+test "a household that was saved before there were checksums is still read" {
+  house = decode(before_checksums) else panic("it's a valid file")
+  expect house.people.map((id, _) => house.load(id)) == [735, 600, 2430, 1170, 840, 1395, 210, 560]
+  expect house.people.all((_, person) => person.pin is some(pin) and pin.matches("1234"))
+  expect house.chores_of(none).size == 2
+}
+
+test "a file that was saved with a checksum is still read" {
+  file = codec.from_hex("43484f524553310a5a9b0f70840b3c7852dda371cc01606060") else panic("it's hex")
+  expect decode(file) is some(house) and house.people.is_empty()
+}
+
+test "a stretch that's zeroed, missing or added isn't read as a household" {
+  file = encode(sample.family())
+  for at in 0..file.size - 16 {
+    expect decode(concat([file[..at], file[at + 16..]])) is none
+    zeroed = concat([file[..at], [0; 16], file[at + 16..]])
+    expect zeroed == file or decode(zeroed) is none
+  }
+
+  expect decode(file + [0]) is none
+}
