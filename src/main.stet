@@ -28,6 +28,11 @@ Options is cli.Cli { folder as "FOLDER" }
 const time_to_stop = 5s
 const save_interval = 200ms
 
+// The household is saved only after the folder has been locked and what it held has been read.
+claim before folder.load(_) { folder.lock returned _ }
+claim before folder.save(_, _) { folder.load returned _ }
+claim never uses files except [files.read, folder.lock, folder.save, folder.save_list]
+
 type Failure { message: LogLine }
 
 // `saved` is the household that the folder holds.

@@ -55,6 +55,37 @@ test "a file that can't be read is left alone" {
   expect Log.lines.any(line => line.contains("damaged"))
 }
 
+test "a household that's damaged or out of reach isn't replaced by the sample" {
+  run_as_written()
+  io.make_folders("home")
+  folder.save("home", sample.family())
+  is_damaged = each(true, false)
+  if is_damaged {
+    Fs.files["home/household.dat"][500] ^= 1
+  } else {
+    Fs.denied = ["home/household.dat"]
+  }
+
+  before = Fs.files["home/household.dat"]
+  Stdin.after(1s, "q")
+  expect main() == 1 and Fs.files["home/household.dat"] == before
+  expect Log.lines.any(line => line.contains(if is_damaged { "is damaged" } else { "can't read" }))
+}
+
+test "whichever step of a save fails, the file ends up as the board is" {
+  io.make_folders("home")
+  folder.save("home", sample.family())
+  var state = State { screen: App(Household()), saved: sample.family() }
+  Fs.failing_changes = [each(0..8)]
+  state.save("home") catch e { state.save_problem = "{e}" }
+
+  // The change is taken back, though the save that failed may have replaced the file.
+  state.screen.board.house = sample.family()
+  Fs.failing_changes = []
+  state.save("home")
+  expect folder.load("home") == sample.family()
+}
+
 test "on a full disk, q doesn't quit, and Ctrl-C reports the loss" {
   run_as_written()
   io.make_folders("home")

@@ -59,6 +59,16 @@ board.quit()
 [week_list] = glob.glob("home/week-*.txt")
 assert "UNCLAIMED - Water tanker" in open(week_list).read()
 
+# Closing the terminal's window straight after a change doesn't lose it.
+board = Board("closed")
+board.press("", "Press")
+board.press("aLatha\r", "Next")
+os.close(board.terminal)
+os.waitpid(board.pid, 0)
+board = Board("closed")
+board.press("", "Latha")
+board.quit()
+
 # A very large household is typed in from nothing. Everyone is always home and rates every chore,
 # which leaves the search the most to do.
 PEOPLE, CHORES = 20, 120
