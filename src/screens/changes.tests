@@ -1,0 +1,247 @@
+// Makes each kind of change by its keys, and compares the whole household with a plain model. The
+// claims in household.stet can't see a form that passes the wrong chore, or leaves part of one out.
+import random
+import ../chores { Kind }
+import ../fixtures { pin_of, random_house }
+import ../household { Household }
+import ../people { PersonId }
+import ../search
+import ../week { Day, HomeHours, Schedule }
+import ./board { Card }
+import ./driver { Driver, clear_field, down, escape, right }
+
+data ModelPerson { id: PersonId, name: Text, home: HomeHours = HomeHours {}, pin: Text? = none }
+data ModelJob { kind: Kind, title: Text, schedule: Schedule, ratings: Map<PersonId, Int> = Map() }
+data ModelChore { jobs: List<ModelJob>, owner: PersonId? = none }
+data Model { people: List<ModelPerson>, chores: List<ModelChore> }
+
+const new_pin = "9999"
+
+// Returns all that the household holds. `ids` has the people who have left too.
+fn Model.of(house: Household, ids: [PersonId]) -> Model {
+  members = house.people.map((id, person) => {
+    pin = person.pin.map(
+      saved => [pin_of(id), "{new_pin}"].first_where(typed => saved.matches(typed)) else "unknown"
+    )
+    ModelPerson { id, name: person.name, home: person.home, pin }
+  })
+
+  var planned = List<ModelChore>()
+  for id, chore in house.chores {
+    jobs = chore.jobs.map(job => {
+      ratings = Map.of_pairs(ids.filter_map(rater => some((rater, Int(try job.rating_by(rater))))))
+      ModelJob { kind: job.kind, title: job.title, schedule: job.schedule, ratings }
+    })
+
+    planned.push(ModelChore { jobs, owner: house.owners.get(id) })
+  }
+
+  Model { people: members, chores: planned }
+}
+
+fn ModelPerson.is_home_for(self, chore: ModelChore) -> Bool {
+  for job in chore.jobs {
+    for day in job.schedule.days {
+      start = Int(day) * 1440 + job.schedule.start
+      for minute in start..start + job.schedule.minutes {
+        if not @home.is_home[minute % 10080 / 60] { return false }
+      }
+    }
+  }
+
+  true
+}
+
+fn Model.unclaim_missed(edit self) {
+  for edit chore in @chores {
+    if not @people.any(person => chore.owner == person.id and person.is_home_for(chore)) {
+      chore.owner = none
+    }
+  }
+}
+
+fn Model.erase_ratings(edit self, id: PersonId) {
+  for edit chore in @chores {
+    for edit job in chore.jobs { _ = job.ratings.swap_remove(id) }
+  }
+}
+
+type Family { user: Driver, model: Model, ids: List<PersonId>, dice: random.Rng }
+
+fn Family.press(edit self, keys: Str) { _ = @user.press(keys) }
+
+// Puts the cursor in someone's lane, and returns their position in the model.
+fn Family.go_to_person(edit self) -> Int {
+  at = @dice.below(@model.people.size)
+  @user.state.board.select_lane(@model.people[at].id)
+  at
+}
+
+// Puts the cursor on a job, and returns the positions of its chore and of it.
+fn Family.go_to_job(edit self) -> (Int, Int) {
+  chore = @dice.below(@model.chores.size)
+  job = @dice.below(@model.chores[chore].jobs.size)
+  @user.state.board.select(Card { chore: @user.house().chores.keys()[chore], job })
+  (chore, job)
+}
+
+// Fills in the open form for a name, and returns the name unless someone else has it.
+fn Family.type_name(edit self, own_id: PersonId?) -> Text? {
+  name = "{if @dice.chance(0.5) { "Kin" } else { "KIN" }} 0{@dice.below(8)}"
+  @press("{clear_field}{name}\r{escape}")
+  is_taken =
+    @model.people.any(other => own_id != other.id and other.name.equals_no_case_ascii(name))
+  if is_taken { none } else { name }
+}
+
+// Fills in the open form for a job, and returns what was typed.
+fn Family.type_job(edit self, kind: Kind) -> ModelJob {
+  (title, day) = ("Job {@dice.below(3)}", Day.all[@dice.below(7)])
+  (hour, minutes) = (@dice.below(24), @dice.between(1, 600))
+  for value in [title, "{day.name}", "{hour}", "{minutes}"] { @press("{clear_field}{value}\r") }
+  ModelJob { kind, title, schedule: Schedule { days: [day], start: hour * 60, minutes } }
+}
+
+fn Family.add_person(edit self) {
+  @press("a")
+  name = @type_name(none) else return
+  id = @user.house().people.keys().last() else panic("someone was added")
+  expect not @ids.has(id)
+  @ids.push(id)
+  @model.people.push(ModelPerson { id, name })
+}
+
+fn Family.rename(edit self) {
+  at = @go_to_person()
+  @press("n")
+  if @type_name(@model.people[at].id) is some(name) { @model.people[at].name = name }
+}
+
+fn Family.toggle_a_day(edit self) {
+  (at, day) = (@go_to_person(), @dice.below(7))
+  @press("h{down.repeat(day)}d\r")
+  edit hours = @model.people[at].home.is_home
+  was_away = hours[day * 24..day * 24 + 24].has(false)
+  for hour in day * 24..day * 24 + 24 { hours[hour] = was_away }
+}
+
+fn Family.remove_person(edit self) {
+  at = @go_to_person()
+  @press("Xy")
+  @model.erase_ratings(@model.people.remove(at).id)
+}
+
+fn Family.replace_pin(edit self) {
+  at = @go_to_person()
+  forgotten = if @model.people[at].pin is none { "" } else { "\x12" }
+  @press("r{forgotten}{new_pin}\r{new_pin}\r{escape}")
+  @model.people[at].pin = "{new_pin}"
+  @model.erase_ratings(@model.people[at].id)
+}
+
+fn Family.rate(edit self) {
+  (chore, job) = @go_to_job()
+  (at, rating) = (@go_to_person(), @dice.between(1, 5))
+  pin = @model.people[at].pin else return
+  row = @model.chores[..chore].sum(earlier => earlier.jobs.size) + job
+  @press("r{pin}\r{down.repeat(row)}{rating}{escape}")
+  @model.chores[chore].jobs[job].ratings[@model.people[at].id] = rating
+}
+
+fn Family.add_chore(edit self) {
+  @press("c")
+  job = @type_job(:doing)
+  @model.chores.push(ModelChore { jobs: [job] })
+}
+
+fn Family.nest(edit self, key: Str, kind: Kind) {
+  (chore, _) = @go_to_job()
+  @press(key)
+  job = @type_job(kind)
+  @model.chores[chore].jobs.push(job)
+}
+
+fn Family.edit_job(edit self) {
+  (chore, job) = @go_to_job()
+  @press("e")
+  typed = @type_job(@model.chores[chore].jobs[job].kind)
+  edit changed = @model.chores[chore].jobs[job]
+  changed = ModelJob { ..typed, ratings: changed.ratings }
+}
+
+fn Family.remove_job(edit self) {
+  (chore, job) = @go_to_job()
+  @press("xy")
+  if job == 0 { _ = @model.chores.remove(chore) } else { _ = @model.chores[chore].jobs.remove(job) }
+}
+
+// The chore goes to the next person who's home for it, or else wraps around to Unclaimed.
+fn Family.carry_right(edit self) {
+  (at, _) = @go_to_job()
+  @press(" {right} ")
+  edit chore = @model.chores[at]
+  next = (@model.people.find_where(person => chore.owner == person.id) else -1) + 1
+  chore.owner = @model.people[next..].first_where(person => person.is_home_for(chore))?.id
+}
+
+// search.tests judges the trades themselves. This sees that the one that's chosen is made.
+fn Family.trade(edit self) {
+  house = @user.house()
+  suggested = search.suggest(house)
+  if suggested.is_empty() { return }
+  chosen = @dice.below(suggested.size)
+  @press("t{down.repeat(chosen)}\r")
+  for handover in suggested[chosen].handovers {
+    at = house.chores.keys().find(handover.chore) else panic("no such chore")
+    @model.chores[at].owner = handover.to
+  }
+}
+
+fn Family.back_out(edit self) {
+  _ = @go_to_job()
+  for keys in ["e1\r", "p1\r", "s1\r", "c1\r", "a1", "x", " {right}", "t", "w", "?"] {
+    @press("{keys}{escape}")
+  }
+
+  _ = @go_to_person()
+  for keys in ["n1", "hd", "X", "r0000\r1", "r\x12{new_pin}\r"] { @press("{keys}{escape}") }
+}
+
+fn Family.take_a_step(edit self) {
+  if @model.people.is_empty() { return @add_person() }
+  if @model.chores.is_empty() { return @add_chore() }
+  match @dice.below(15) {
+    0 => @add_person()
+    1 => @rename()
+    2 => @toggle_a_day()
+    3 => @remove_person()
+    4 => @replace_pin()
+    5 => @rate()
+    6 => @add_chore()
+    7 => @nest("p", :planning)
+    8 => @nest("s", :shopping)
+    9 => @edit_job()
+    10 => @remove_job()
+    11 => @trade()
+    12 => @back_out()
+    else => @carry_right()
+  }
+}
+
+test "each change does what its screen says, and leaves everything else alone" (seed: u64) {
+  house = random_house(seed, 6, 10)
+  ids = house.people.keys()
+  var family = Family {
+    user: Driver(house),
+    model: Model.of(house, ids),
+    ids,
+    dice: random.new(seed),
+  }
+
+  for _ in 0..30 {
+    family.take_a_step()
+    family.model.unclaim_missed()
+    expect family.user.state.dialog is none
+    expect Model.of(family.user.house(), family.ids) == family.model
+  }
+}
