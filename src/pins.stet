@@ -11,6 +11,8 @@ pub type Pin { salt: List<u8>, digest: [u8; 32] }
 pub Pin is Bytes
 
 pub fn Pin.new(typed: Str, salt: [u8]) -> Pin {
+  claim result.matches(typed)
+
   Pin { salt: copy salt, digest: digest(typed, salt) }
 }
 

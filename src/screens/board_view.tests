@@ -1,4 +1,4 @@
-import ../fixtures { monday_chore, rated_house }
+import ../fixtures { monday_chore, random_house, rated_house }
 import ../sample
 import ./driver { Driver, down, left, right, up }
 
@@ -13,6 +13,40 @@ test "everyone's load and the unclaimed chores are in view from every lane" {
   }
 
   expect user.press(right).contains("▸ Unclaimed") and user.press(left).contains("▸ Arjun")
+}
+
+// Returns which lane of the page each appearance of the text is in.
+fn lanes_showing(screen: Str, text: Str) -> List<Int> {
+  lines = screen.lines()
+  top = lines.find_where(line => line.starts_with("╭")) else panic("the lanes have a top")
+  bottom = lines.find_where(line => line.starts_with("╰")) else panic("the lanes have a bottom")
+  lines[top..bottom].filter_map(line => {
+    (before, some(_)) = line.cut_text(text) else return none
+    some(lines[top].char_list()[..before.char_count()].count(char => char == '╮'))
+  })
+}
+
+test "each job is drawn once, under its owner's name or under Unclaimed" {
+  house = random_house(u64(each(0..3)), each(1, 5, 9), 14)
+  var user = Driver(house, (80, 100))
+  for _ in house.people.keys() {
+    screen = user.press(right)
+    for id, chore in house.chores {
+      owner = user.state.board.lane_name(house.owners.get(id))
+      for job in chore.jobs {
+        expect lanes_showing(screen, job.title) == lanes_showing(screen, owner)
+      }
+    }
+
+    expect lanes_showing(screen, "Unclaimed") == [0] and lanes_showing(screen, "▸ Kin").size == 1
+  }
+}
+
+test "each load is beside its owner's name" {
+  words = Driver(sample.family()).press("").words().list().join(" ")
+  for load in ["Nanamma 735", "Thatha 600", "Lakshmi 2430", "Suresh 1395", "Arjun 560"] {
+    expect words.contains("{load} ■")
+  }
 }
 
 test "planning and shopping are nested under their chore" {

@@ -16,6 +16,14 @@ test "a trade says who gains, and is made only at Enter" {
   expect user.press("t").contains("No trade")
 }
 
+test "a trade lists all that each person would take" {
+  house = rated_house([[5, 1, 1], [2, 2, 5], [5, 5, 4]], [0, 1, 2])
+  words = Driver(house).press("t").words().list().join(" ")
+  expect words.contains("Ravi gives Dishes, takes Laundry + Milk lighter")
+  expect words.contains("Padma gives Laundry, takes Dishes no change")
+  expect words.contains("Arjun gives Milk, takes nothing lighter")
+}
+
 test "no shared screen tells how much someone would gain" {
   keys = each("", "{driver.right} {driver.right}", "t")
   expect Driver(rated_house([[5, 1], [1, 3]], [0, 1])).press(keys)

@@ -1,5 +1,5 @@
 import ../fixtures { rated_house }
-import ./driver { Driver, escape, right }
+import ./driver { Driver, down, escape, right }
 
 const forgotten = "\x12"
 
@@ -27,6 +27,10 @@ test "a new PIN has to be long enough, and typed twice" {
   expect user.house() == rated_house([[0]], [0])
 }
 
+test "a new PIN isn't shown in either field" {
+  expect not Driver(rated_house([[0]], [0])).press("{right}r1947\r1947").contains("1947")
+}
+
 test "a forgotten PIN can be replaced, at the cost of the ratings" {
   var user = after_rating()
   expect user.press("r{forgotten}").contains("erases")
@@ -35,9 +39,13 @@ test "a forgotten PIN can be replaced, at the cost of the ratings" {
   expect user.highlighted().ends_with("not rated") and user.press(escape).contains("Load 0+?")
 }
 
-test "ratings that are left on the screen are put away" {
+test "ratings are put away two minutes after the cursor last moved" {
   var user = after_rating()
   expect user.press("r1947\r").contains("dread")
-  user.wait(idle_time)
+  user.wait(119s)
+  expect user.press(down).contains("dread")
+  user.wait(119s)
+  expect user.press("").contains("dread")
+  user.wait(1s)
   expect not user.press("").contains("dread")
 }
