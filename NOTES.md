@@ -3,7 +3,8 @@
 ## Open questions
 - **How private can a rating be, when every load is on show?** Someone who moves one chore and
   watches a load change can work out a rating. The spec asks for both, so loads are exact, and no
-  shared screen or list shows a rating itself.
+  shared screen or list shows a rating itself. The suggested trades give hints too: "no change"
+  means that what someone gives and takes weigh the same to them.
 - **Can the planning or shopping have a different owner from its chore?** Taken as no. It has its
   own time and its own rating, but it moves with its chore, so that the unseen work is never left
   behind with the last owner.
@@ -17,6 +18,9 @@
 4. My load goes by my ratings and nobody else's, and it counts the planning and shopping.
 5. Nobody else is shown my ratings.
 6. The saved board isn't lost to a crash, a full disk or a second copy of the program.
+7. A change touches only what it's about. It never costs anyone else their hours, PIN or ratings.
+8. A saved board that's damaged is reported and left alone, and never opened as a different one. Files
+   from before there were checksums are the exception.
 
 ## Other rules
 - Every job has days, a start and a length of up to a day. It may run past midnight, and from Sunday

@@ -40,21 +40,43 @@ and someone who watches a load change as a chore moves can work a rating out.
 ## How sure it is
 
 **Proved**
-- Every chore is in its owner's lane, or in Unclaimed if it has no owner, and in no other lane.
+- Every chore is listed once: in its owner's lane, or in Unclaimed if it has no owner.
 - Nobody ever owns a chore unless they're home for every minute of it, with its planning and
-  shopping. Anyone who is home for all that can be given it.
-- A load is exactly the sum above, over the jobs that its owner has rated.
-- Setting a new PIN erases that person's ratings.
-- The bytes that a household is saved as read back as the same household.
+  shopping. Anyone who is home for all that can be given it. A chore that's being carried never
+  stops with someone who'd be away.
+- A load is exactly the sum above, over the jobs that its owner has rated, and it's flagged just
+  when that leaves a job out.
+- Each change to the household leaves the other people, chores, owners and ratings alone. A new name
+  or new hours keep the PIN. New hours, a new time or a removal unclaim just the chores that they
+  have to.
+- No change can replace or drop a person's PIN without erasing their ratings.
+- The bytes that a household is saved as read back as the same household. If any one of them is
+  changed, the file is refused. A file from before there were checksums has no such protection until
+  it's next saved.
+- The household is saved only after the folder has been locked, and its file has been read or found
+  to be missing.
 
-**Checked on every trade,** before it's suggested and again when it's made: someone's load gets
-lighter, nobody's gets heavier, each taker is home for the chore and has rated it, and nothing else
-changes. It's proved that no suggestion skips this check, and that the check passes no other trade.
+These proofs stop short of the screens: that a key asks for the right change, and that the lanes and
+loads are drawn as they were worked out, is only tested. They say nothing of a call that panics.
+
+**Checked on every trade,** before it's suggested and again when it's made: it's among two or three
+people, someone's load gets lighter, nobody's gets heavier, each taker is home for the chore, both
+sides have rated it, and nothing else changes. It's proved that no suggestion skips this check, and
+that the check passes no other trade. That it passes the helpful ones is only tested.
+
+**Checked by the compiler** (package.stet): only the ratings screen can read a rating, with an
+unlocked PIN. No screen can ask what a chore weighs to someone, and only the board can ask for a
+load. That closes the direct ways to a rating, but it's no proof of secrecy.
 
 **Only tested**
+- That nobody is shown another's ratings. Households of up to 20 people that differ only in those
+  look the same in every lane and dialog, as long as their loads agree. A suggested trade looks the
+  same however much it gains, but which trades are found, and their order, does depend on ratings.
+- That a PIN matches nothing else, and that the ratings screen closes when it's left alone.
 - That the search finds each chore's best trade, which is compared with trying every way to share
-  out six chores among four people.
-- What the screens and the week's list show, and that ratings are shown only after the right PIN.
-- That new hours or a new time unclaim no more chores than they have to.
-- Saving through power cuts, kills and a full disk, and keeping a second copy out.
+  out six chores, with their planning and shopping, among four people.
+- That each form changes what it says and nothing more, which is compared with a plain model.
+- What the screens and the week's list show.
+- That damage to more than one byte is noticed, such as a file that's cut short.
+- Saving through power cuts, kills, a closed terminal and a full disk, and keeping a second copy out.
 - The built program, with 20 people and 120 chores.
