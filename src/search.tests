@@ -1,4 +1,3 @@
-import arrays
 import random
 import ./chores { Chore, Job, Kind, Rating }
 import ./fixtures { home_except, person, rated_house }
@@ -66,8 +65,8 @@ fn ModelChore.jobs(self) -> List<(Kind, ModelJob)> {
 }
 
 // Returns what the chore weighs to each person, or none for one who can't be party to its trade.
-fn ModelChore.weights(self) -> [Int?; 4] {
-  arrays.map([0, 1, 2, 3], member => {
+fn ModelChore.weights(self) -> List<Int?> {
+  [0, 1, 2, 3].map(member => {
     if @is_unclaimed() { return none }
     var total = 0
     for (_, job) in @jobs() {
@@ -81,7 +80,7 @@ fn ModelChore.weights(self) -> [Int?; 4] {
 }
 
 // Returns the total relief of giving the chores to these owners, if that's a helpful trade.
-fn model_relief(model: [ModelChore], weights: [[Int?; 4]], owners: [Int]) -> Int? {
+fn model_relief(model: [ModelChore], weights: [List<Int?>], owners: [Int]) -> Int? {
   var relief = [0; 4], is_trading = [false; 4], moved = 0
   for at, chore in model {
     (from, to) = (chore.owner(), owners[at])
@@ -172,13 +171,13 @@ fn rolled_job(edit dice: random.Rng) -> ModelJob {
   ModelJob { is_long: dice.chance(0.5), day_count: dice.between(1, 3), attitudes }
 }
 
-fn rolled_model(edit dice: random.Rng) -> [ModelChore; 6] {
-  arrays.map([0; 6], _ => ModelChore {
+fn rolled_chore(edit dice: random.Rng) -> ModelChore {
+  ModelChore {
     owner_roll: dice.below(12),
     doing: rolled_job(edit dice),
     planning: if dice.chance(0.4) { some(rolled_job(edit dice)) } else { none },
     shopping: if dice.chance(0.4) { some(rolled_job(edit dice)) } else { none },
-  })
+  }
 }
 
 // Returns the model with this roll taken out of the planning and shopping.
@@ -203,7 +202,8 @@ fn without_nested(model: [ModelChore; 6], roll: Roll) -> [ModelChore; 6] {
 test "planning or shopping that's unrated, or that the taker would miss, rules a trade out" {
   var dice = random.new(1), unrated_cases = 0, away_cases = 0
   for _ in 0..200 {
-    model = rolled_model(edit dice)
+    var model = [rolled_chore(edit dice); 6]
+    for at in 1..6 { model[at] = rolled_chore(edit dice) }
     expect_best_trades(model)
     best = model_best_reliefs(model)
     if model_best_reliefs(without_nested(model, unrated_roll)) != best { unrated_cases += 1 }
