@@ -1,4 +1,5 @@
 // Runs the screens with no terminal.
+import tasks
 import time { Date }
 import extra/term_ui as ui
 import extra/tui
@@ -33,7 +34,13 @@ pub fn Driver.press(edit self, keys: Str) -> Text {
 // Returns what's on the screen with its colors and styles, which could give something away too.
 pub fn Driver.styled_screen(edit self) -> List<List<tui.Run>> { @render().runs() }
 
-pub fn Driver.wait(edit self, time: Duration) { @session.advance(time) }
+pub fn Driver.wait(edit self, time: Duration) {
+  _ = tasks.sleep(time)
+  @session.advance(time)
+}
+
+// Time passes, but term_ui's timers don't count it, as between Ctrl-Z and `fg`.
+pub fn Driver.suspend(self, time: Duration) { _ = tasks.sleep(time) }
 
 pub fn Driver.highlighted(edit self) -> Text { ui.highlighted_text(@render()).trim() }
 

@@ -49,3 +49,10 @@ test "ratings are put away two minutes after the cursor last moved" {
   user.wait(1s)
   expect not user.press("").contains("dread")
 }
+
+test "ratings that were hidden by Ctrl-Z aren't there for whoever resumes the program" {
+  var user = after_rating()
+  expect user.press("r1947\r").contains("dread")
+  user.suspend(1h)
+  expect not user.press("").contains("dread")
+}
