@@ -1,5 +1,6 @@
+import random
 import ../fixtures { rated_house }
-import ./driver { Driver, down, escape, right }
+import ./driver { Driver, down, escape, right, up }
 
 const forgotten = "\x12"
 
@@ -55,4 +56,28 @@ test "ratings that were hidden by Ctrl-Z aren't there for whoever resumes the pr
   expect user.press("r1947\r").contains("dread")
   user.suspend(1h)
   expect not user.press("").contains("dread")
+}
+
+test "however the time passes, ratings are open just until they've been left for two minutes" (
+  seed: u64,
+) {
+  var user = after_rating(), dice = random.new(seed), idle = 0s, is_at_top = true
+  _ = user.press("r1947\r")
+  rated = user.house()
+  loop {
+    pause = 10s * dice.between(1, 9)
+    if dice.chance(0.5) { user.wait(pause) } else { user.suspend(pause) }
+    idle += pause
+    if idle >= 2m { break }
+    if dice.chance(0.5) {
+      _ = user.press(if is_at_top { down } else { up })
+      (idle, is_at_top) = (0s, not is_at_top)
+    }
+
+    expect user.press("").contains("dread")
+  }
+
+  // A key that comes too late neither keeps them open nor changes one.
+  keys = ["", down, up, "3"][dice.below(4)]
+  expect not user.press(keys).contains("dread") and user.house() == rated
 }
