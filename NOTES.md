@@ -35,7 +35,8 @@
   best trade, by the total that it takes off the loads, with the best first.
 - A trade says whose load gets lighter, but not by how much. Anyone at the keyboard can make it.
 - A PIN has at least four characters. Anyone can replace one that's forgotten, which erases that
-  person's ratings. The ratings screen closes when its cursor hasn't moved for two minutes.
+  person's ratings. The ratings screen closes when its cursor hasn't moved for two minutes, which
+  counts any time that the program was suspended.
 - No two people have the same name, whatever its case.
 - A week starts on Monday, by the computer's time zone. Any week's list shows the lanes as they are
   now, with no ratings or loads. Saving it again replaces that week's file.

@@ -26,7 +26,14 @@ table feeling(rating: Rating) -> Str {
   5 => "dread it"
 }
 
-pub type Ratings { person: PersonId, lock: PinForm, access: Access? = none, selected: Size = 0 }
+pub type Ratings {
+  person: PersonId,
+  lock: PinForm,
+  access: Access? = none,
+  selected: Size = 0,
+  // When the PIN was given, or the cursor last moved.
+  last_used: Moment = Moment.epoch(),
+}
 
 pub fn Ratings.new(person: PersonId, house: Household) -> Ratings {
   Ratings { person, lock: PinForm(person, house) }
@@ -37,21 +44,30 @@ pub fn Ratings.show(edit self, edit house: Household) -> Bool {
   title = "{house.person(@person).name}'s ratings"
   var is_done = false
   if @access is some(access) {
+    if @is_abandoned() { return true }
     ui.dialog("ratings", title, width: :fill, height: :fill, gap: 1, () => {
+      row_before = @selected
       @rate_jobs(access, edit house)
-      if ui.after("idle at {@selected}", idle_time) { is_done = true }
+      if @selected != row_before { @last_used = Clock.now() }
       if ui.is_pressed(:escape, help: "done") or ui.is_pressed(:enter) { is_done = true }
       ui.key_help()
     })
   } else {
     ui.dialog("pin", title, width: :fixed(56), () => {
-      @access = @lock.show(edit house)
+      if @lock.show(edit house) is some(access) { (@access, @last_used) = (access, Clock.now()) }
       is_done = ui.is_pressed(:escape, help: "cancel")
       ui.key_help()
     })
   }
 
   is_done
+}
+
+// A timer stops while the program is suspended or the computer sleeps, and the clock can be set
+// back. So this asks both.
+fn Ratings.is_abandoned(self) -> Bool {
+  _ = ui.every("look at the clock", 1s)
+  ui.after("idle at {@selected}", idle_time) or Clock.now() - @last_used >= idle_time
 }
 
 fn Ratings.rate_jobs(edit self, access: Access, edit house: Household) {
