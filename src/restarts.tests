@@ -49,3 +49,15 @@ test "a change that met a full disk is saved once there's room" with scenarios {
     _ = open_board("1 chore ")
   })
 }
+
+test "a change outlives a program that's stopped straight after it" with scenarios {
+  scenarios.run(program.main, autostart: false, () => {
+    process = open_board("2 chores")
+    _ = tasks.sleep(1s)
+    process.type_text(claim_a_chore)
+    _ = tasks.sleep(20ms)
+    process.signal(:kill)
+    _ = process.wait_for_exit(1s)
+    _ = open_board("1 chore ")
+  })
+}
