@@ -2,7 +2,11 @@
 import tasks
 import extra/tui
 import server/scenarios { HostProcess, becomes_true, main_host, start_command }
+import ./household { Household }
+import ./household_file
 import ./main as program
+import ./sample
+import ./screens/driver { Driver, right }
 
 fn shows(process: HostProcess, text: Str) -> Bool {
   becomes_true(2s, () => {
@@ -59,5 +63,31 @@ test "a change outlives a program that's stopped straight after it" with scenari
     process.signal(:kill)
     _ = process.wait_for_exit(1s)
     _ = open_board("1 chore ")
+  })
+}
+
+fn saved_household() -> Household? {
+  household_file.decode(try scenarios.read_file_bytes("home/household.dat"))
+}
+
+// Each of these begins and ends in Nanamma's lane, and changes the household.
+const changes: List<Text> = [
+  "n!\r", "hd\r", "cMilk\rsun\r6\r5\r\x1b[C", "aLatha\rXy\x1b[C", "r1234\r2\r", "t\r",
+]
+
+test "the file keeps up with the board, faster than anyone can press another key" with scenarios {
+  first = each(0..changes.size)
+  scenarios.run(program.main, autostart: false, () => {
+    process = open_board("2 chores")
+    var twin = Driver(sample.family())
+    process.type_text(right)
+    _ = twin.press(right)
+    for keys in changes[first..] + changes[..first] {
+      before = twin.house()
+      process.type_text(keys)
+      _ = twin.press(keys)
+      _ = tasks.sleep(20ms)
+      expect twin.house() != before and saved_household() == twin.house()
+    }
   })
 }

@@ -6,6 +6,7 @@ import os
 import pty
 import random
 import select
+import signal
 import struct
 import termios
 import time
@@ -68,6 +69,14 @@ os.waitpid(board.pid, 0)
 board = Board("closed")
 board.press("", "Latha")
 board.quit()
+
+# Nor does Ctrl-Z, even if it arrives together with the change and the program is never resumed.
+board = Board("suspended")
+board.press("", "Press")
+board.press("aLatha\r\x1a", "\x1b[?1049l")  # This leaves the full screen.
+os.kill(board.pid, signal.SIGKILL)
+os.waitpid(board.pid, 0)
+assert b"Latha" in open("suspended/household.dat", "rb").read()
 
 # A very large household is typed in from nothing. Everyone is always home and rates every chore,
 # which leaves the search the most to do.
