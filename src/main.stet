@@ -26,7 +26,11 @@ Options is cli.Cli { folder as "FOLDER" }
 
 // How long the program has to finish after a signal such as SIGTERM.
 const time_to_stop = 5s
-const save_interval = 200ms
+
+// A change is saved by a timer, and not by its key, so that one that panics when it's drawn is
+// undone before it reaches the file. A longer wait would only give a kill more time to lose it.
+const save_delay = 1ms
+const retry_delay = 200ms
 
 // The household is saved only after the folder has been locked and what it held has been read.
 claim before folder.load(_) { folder.lock returned _ }
@@ -47,6 +51,10 @@ fn State.save(edit self, path: Path) {
   @save_problem = none
 }
 
+fn State.try_to_save(edit self, path: Path) {
+  @save(path) catch e { @save_problem = "{e}" }
+}
+
 fn State.save_list(edit self, path: Path, monday: Date) {
   folder.save_list(path, monday, week_list.text(@screen.board.house, monday)) catch e {
     @screen.board.notice = "The list wasn't saved: {e}"
@@ -62,9 +70,14 @@ fn State.show(edit self, path: Path, today: Date) {
   if @screen.week_to_save.take() is some(monday) { @save_list(path, monday) }
 
   is_quitting = replace(edit @screen.wants_to_quit, false)
-  if is_quitting or (@needs_save() and ui.every("save", save_interval)) {
-    @save(path) catch e { @save_problem = "{e}" }
-  }
+  delay = if @save_problem is none { save_delay } else { retry_delay }
+  if is_quitting or (@needs_save() and ui.every("save", delay)) { @try_to_save(path) }
+
+  // After Ctrl-Z no timer runs, and after Ctrl-C a second one would end the program at once.
+  ui.intercept_keys(event => {
+    if event is :key(:char('c' | 'z'), :ctrl) { @try_to_save(path) }
+    false
+  })
 
   if @save_problem is some(problem) {
     ui.text("Not saved: {problem}. Still trying. Ctrl-C quits anyway.", style: styles.problem)
