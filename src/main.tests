@@ -97,6 +97,23 @@ test "on a full disk, q doesn't quit, and Ctrl-C reports the loss" {
   expect Stdout.out.contains("Not saved") and Log.lines.any(line => line.contains("weren't saved"))
 }
 
+test "an Alt key in a form doesn't hand the rest of the typing to the board" {
+  run_as_written()
+  Stdin.after(1s, "cWash cr")
+  Stdin.after(2s, "\x1b{each("\x7f", "b", "d", "f")}")
+  Stdin.after(3s, "the mat\r")
+  Stdin.after(4s, "\x03")
+  expect main() == 130 and folder.load("home") == sample.family()
+}
+
+test "Escape by itself closes a form" {
+  run_as_written()
+  Stdin.after(1s, "c\x1b")
+  Stdin.after(2s, "q")
+  Stdin.after(3s, "\x03")
+  expect main() == 0
+}
+
 test "next week's list is saved under its Monday's date" {
   run_as_written()
   monday = time.date(Clock.now() + 24h * 7).monday()
