@@ -91,7 +91,7 @@ fn run_on_terminal(edit state: State, path: Path) -> ui.Ending {
     fail Failure { message: "can't tell the date: {e}" }
   }
 
-  options = ui.Options { uses_mouse: false, uses_alt: false }
+  options = ui.Options { uses_mouse: false }
   (ending, received) = terminal.full_screen(time_to_stop, screen => with ScreenIo = screen.io() {
     ui.run(edit state, options, (edit draft, edit provider) => with ui.View = edit provider {
       draft.show(path, local.to_local(Clock.now()).date)

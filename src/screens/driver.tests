@@ -25,7 +25,8 @@ fn Driver.render(edit self) -> tui.Frame {
   @session.render((edit provider) => with ui.View = edit provider { @state.show(today) })
 }
 
-// Types the keys, and returns what's then on the screen.
+// Types the keys, and returns what's then on the screen. An Escape here is a key of its own, as if
+// there were a pause after it.
 pub fn Driver.press(edit self, keys: Str) -> Text {
   @session.send_keys(keys, uses_alt: false)
   @render().text()
