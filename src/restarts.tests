@@ -54,6 +54,15 @@ test "a change that met a full disk is saved once there's room" with scenarios {
   })
 }
 
+test "someone who is rating is told that their ratings aren't being saved" with scenarios {
+  scenarios.run(program.main, autostart: false, () => {
+    process = open_board("2 chores")
+    main_host().edit_disk(disk => disk.free_bytes = 0)
+    process.type_text("{right}r1234\r5")
+    expect shows(process, "dread it") and shows(process, "Not saved")
+  })
+}
+
 test "a change outlives a program that's stopped straight after it" with scenarios {
   scenarios.run(program.main, autostart: false, () => {
     process = open_board("2 chores")
