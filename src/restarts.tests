@@ -63,6 +63,20 @@ test "someone who is rating is told that their ratings aren't being saved" with 
   })
 }
 
+test "a failed save is shown whatever is open, until one works" with scenarios {
+  keys = each("", " ", "?", "a", "c", "e", "h", "n", "p", "r", "r1234\r", "t", "w", "x", "X")
+  scenarios.run(program.main, autostart: false, () => {
+    process = open_board("2 chores")
+    main_host().edit_disk(disk => disk.free_bytes = 0)
+    process.type_text("{claim_a_chore}{keys}")
+    expect shows(process, "Not saved") and shows(process, "anyway.")
+
+    main_host().edit_disk(disk => disk.free_bytes = 1 << 20)
+    _ = tasks.sleep(1s)
+    expect not shows(process, "Not saved")
+  })
+}
+
 test "a change outlives a program that's stopped straight after it" with scenarios {
   scenarios.run(program.main, autostart: false, () => {
     process = open_board("2 chores")
