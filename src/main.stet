@@ -13,7 +13,6 @@ import ./folder
 import ./household { Household }
 import ./sample
 import ./screens/app { App }
-import ./screens/styles
 import ./week_list
 
 // A chore board that weighs each job by how its doer feels about it.
@@ -80,7 +79,7 @@ fn State.show(edit self, path: Path, today: Date) {
   })
 
   if @save_problem is some(problem) {
-    ui.text("Not saved: {problem}. Still trying. Ctrl-C quits anyway.", style: styles.problem)
+    @screen.show_problem("Not saved: {problem}. Still trying. Ctrl-C quits anyway.")
   } else if is_quitting {
     ui.quit()
   }

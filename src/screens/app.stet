@@ -66,6 +66,12 @@ pub fn App.show(edit self, today: Date) {
   @show_dialog()
 }
 
+// Call this after `show`. A dialog may fill the screen, so the message then goes on top of it.
+pub fn App.show_problem(self, message: Str) {
+  if @dialog is none { return ui.text(message, style: styles.problem) }
+  ui.overlay(:bottom_left, width: :fill, () => ui.text(message, style: styles.problem))
+}
+
 fn App.show_dialog(edit self) {
   edit open = @dialog else return
   is_done = match edit open {
