@@ -2,6 +2,7 @@
 import tasks
 import extra/tui
 import server/scenarios { HostProcess, becomes_true, main_host, start_command }
+import ./fixtures { rated_house }
 import ./household { Household }
 import ./household_file
 import ./main as program
@@ -112,5 +113,23 @@ test "the file keeps up with the board, faster than anyone can press another key
       _ = tasks.sleep(20ms)
       expect twin.house() != before and saved_household() == twin.house()
     }
+  })
+}
+
+// The lock doesn't stop a backup from being put back, or a second copy in a folder that has taken
+// this one's name.
+test "a file that something else has written isn't saved over until it's moved away"
+    with scenarios {
+  other = each(household_file.encode(rated_house([[5], [1]], [0])), copy "damaged".bytes)
+  scenarios.run(program.main, autostart: false, () => {
+    process = open_board("2 chores")
+    scenarios.write_file("home/household.dat", other)
+    process.type_text(claim_a_chore)
+    _ = tasks.sleep(1s)
+    expect scenarios.read_file_bytes("home/household.dat") == other and shows(process, "Not saved")
+
+    scenarios.remove_file("home/household.dat")
+    _ = tasks.sleep(1s)
+    expect saved_household() is some(house) and house.chores_of(none).size == 1
   })
 }
