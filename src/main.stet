@@ -38,14 +38,29 @@ claim never uses files except [files.read, folder.lock, folder.save, folder.save
 
 type Failure { message: LogLine }
 
-// `saved` is the household that the folder holds.
-type State { screen: App, saved: Household, save_problem: Text? = none }
+type State {
+  screen: App,
+  // The household that was last read or saved, and the last that a save was begun with.
+  saved: Household,
+  attempted: Household? = none,
+  save_problem: Text? = none,
+}
 
 // A save that failed may still have replaced the file, so `saved` can't be trusted after one.
 fn State.needs_save(self) -> Bool { @screen.board.house != @saved or @save_problem is not none }
 
 fn State.save(edit self, path: Path) {
-  if @needs_save() { folder.save(path, @screen.board.house) }
+  // The file is replaced only if it's just been found missing, or as this copy may have left it.
+  claim before folder.save(target, _) {
+    last folder.load(target) returned found
+      and (found is none or found == old @saved or found == old @attempted)
+  }
+
+  if @needs_save() {
+    @attempted = @screen.board.house
+    folder.save(path, @screen.board.house)
+  }
+
   @saved = @screen.board.house
   @save_problem = none
 }
