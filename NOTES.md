@@ -45,4 +45,6 @@
 - The saved file has a checksum, and one that doesn't match counts as unreadable. A file from before
   there were checksums still opens, unchecked, and gets one at its next change. That earlier version
   of the program can't open it after that.
+- If household.dat is replaced or damaged while the board is open, it's left alone, and saving fails
+  until it's moved away.
 - A save that fails is shown and tried again. Until it works, `q` doesn't quit, but Ctrl-C does.

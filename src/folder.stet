@@ -4,7 +4,7 @@ import time { Date }
 import ./household { Household }
 import ./household_file
 
-const file_name = "household.dat"
+pub const file_name = "household.dat"
 
 pub data Unreadable {}
 

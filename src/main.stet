@@ -38,6 +38,14 @@ claim never uses files except [files.read, folder.lock, folder.save, folder.save
 
 type Failure { message: LogLine }
 
+data Replaced {}
+
+Replaced is Shown {
+  fn text(self) -> LogLine {
+    "{folder.file_name} has changed since it was read. To keep this board, move that file away"
+  }
+}
+
 type State {
   screen: App,
   // The household that was last read or saved, and the last that a save was begun with.
@@ -57,6 +65,13 @@ fn State.save(edit self, path: Path) {
   }
 
   if @needs_save() {
+    // The lock doesn't keep a backup from being put back, or the folder from being replaced.
+    found = folder.load(path) catch folder.Unreadable(_) { fail Replaced {} }
+    if found is some(house) {
+      if house != @saved and house != @attempted { fail Replaced {} }
+      @saved = house
+    }
+
     @attempted = @screen.board.house
     folder.save(path, @screen.board.house)
   }

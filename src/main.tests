@@ -2,6 +2,7 @@
 import sockets { FakeSignals }
 import system { FakeDisk, FakeEnv, FakeLog, FakeStdin, FakeStdout }
 import unix { FakeTerminal }
+import ./fixtures { person }
 
 with Env = FakeEnv { vars: Map(), arguments: ["home", "--sample"] },
   Fs, Disk, FileInfo, FileControl = FakeDisk.new(),
@@ -84,6 +85,20 @@ test "whichever step of a save fails, the file ends up as the board is" {
   Fs.failing_changes = []
   state.save("home")
   expect folder.load("home") == sample.family()
+}
+
+test "saves that failed partway aren't taken for someone else's" {
+  io.make_folders("home")
+  var state = State { screen: App(Household()), saved: Household() }
+  for name in ["Ravi", "Padma", "Arjun"] {
+    _ = state.screen.board.house.add_person(person(name))
+    Fs.failing_changes = [each(0..8)]
+    state.try_to_save("home")
+  }
+
+  Fs.failing_changes = []
+  state.save("home")
+  expect folder.load("home") is some(house) and house.people.size == 3
 }
 
 test "on a full disk, q doesn't quit, and Ctrl-C reports the loss" {
