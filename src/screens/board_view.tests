@@ -54,6 +54,17 @@ test "planning and shopping are nested under their chore" {
   expect screen.contains("├ Plan: Menu") and screen.contains("└ Buy: Veg")
 }
 
+test "shopping that's at the same time as its own chore is marked" {
+  screen = Driver(rated_house([[3]], [0])).press("{right}sSoap\rmon\r0:30\r10\r")
+  expect screen.contains("! Mon 00:00") and screen.contains("! Mon 00:30")
+}
+
+test "the mark is on the shopping that overlaps, and not on its chore's time" {
+  screen = Driver(rated_house([[3, 3]], [0, 0])).press("{right}sSoap\rmon\r1:30\r10\r")
+  expect screen.contains("! Mon 01:00") and screen.contains("! Mon 01:30")
+  expect not screen.contains("! Mon 00:00")
+}
+
 test "a load that leaves out an unrated job says so" {
   expect Driver(rated_house([[2, 0]], [0, 0])).press("").contains("Load 120+?")
 }
