@@ -1,6 +1,6 @@
 // People and chores for the tests of several modules.
 import random
-import ./chores { Chore, Job, Kind }
+import ./chores { Chore, ChoreId, Job, Kind }
 import ./household { Household }
 import ./people { Person, PersonId }
 import ./pins { Pin }
@@ -89,4 +89,13 @@ pub fn random_house(seed: u64, people_count: Size, chore_count: Size) -> Househo
   }
 
   house
+}
+
+// Returns whether the job's owner has any other job at the same time. It takes a job of a
+// `random_house`, which its title identifies.
+pub fn is_double_booked(house: Household, id: ChoreId, job: Job) -> Bool {
+  owner = house.owners.get(id) else return false
+  house.chores_of(owner).any(owned => {
+    house.chore(owned).jobs.any(other => other.title != job.title and other.schedule.overlaps(job.schedule))
+  })
 }

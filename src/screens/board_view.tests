@@ -1,4 +1,4 @@
-import ../fixtures { monday_chore, random_house, rated_house }
+import ../fixtures { is_double_booked, monday_chore, random_house, rated_house }
 import ../sample
 import ./driver { Driver, down, left, right, up }
 
@@ -63,6 +63,20 @@ test "the mark is on the shopping that overlaps, and not on its chore's time" {
   screen = Driver(rated_house([[3, 3]], [0, 0])).press("{right}sSoap\rmon\r1:30\r10\r")
   expect screen.contains("! Mon 01:00") and screen.contains("! Mon 01:30")
   expect not screen.contains("! Mon 00:00")
+}
+
+test "a job's time is marked just when its owner has another job then" (seed: u64) {
+  house = random_house(seed, 2, 6)
+  screen = Driver(house, (60, 50)).press("")
+  lines = screen.lines()
+  for id, chore in house.chores {
+    for job in chore.jobs {
+      [lane] = lanes_showing(screen, job.title) else panic("each job is drawn once")
+      row = lines.find_where(line => line.contains(job.title)) else panic("it's drawn")
+      time = lines[row + 1].char_list()[20 * lane..20 * (lane + 1)]
+      expect time.has('!') == is_double_booked(house, id, job)
+    }
+  }
 }
 
 test "a load that leaves out an unrated job says so" {

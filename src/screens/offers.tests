@@ -1,5 +1,5 @@
 import extra/tui
-import ../fixtures { monday_chore, random_house, rated_house }
+import ../fixtures { is_double_booked, monday_chore, random_house, rated_house }
 import ./driver { Driver, escape }
 
 test "a trade says who gains, and is made only at Enter" {
@@ -31,13 +31,10 @@ test "no shared screen tells how much someone would gain" {
 }
 
 // Draws the dialog without the board, whose loads would show around it.
-fn offer_screen(trade: Trade, house: Household) -> List<List<tui.Run>> {
+fn offer_screen(trade: Trade, house: Household) -> tui.Frame {
   var session = ui.Session.new((100, 20)), offers = Offers { suggested: [trade] }
   var state = Board { house }
-  frame =
-    session.render((edit provider) => with ui.View = edit provider { _ = offers.show(edit state) })
-
-  frame.runs()
+  session.render((edit provider) => with ui.View = edit provider { _ = offers.show(edit state) })
 }
 
 // Changes every rating that it can, while the trade still lightens the same people's loads.
@@ -66,7 +63,8 @@ test "a trade looks the same, however much each person gains" {
   suggested = search.suggest(house)
   expect suggested.size >= 3
   for trade in suggested {
-    expect offer_screen(trade, house) == offer_screen(trade, with_other_ratings(house, trade))
+    expect offer_screen(trade, house).runs()
+      == offer_screen(trade, with_other_ratings(house, trade)).runs()
   }
 }
 
@@ -82,4 +80,17 @@ test "two jobs at once are pointed out, before a trade and after it" {
   expect user.press("t").contains("Ravi's Laundry would overlap Milk.")
   expect user.press("\r").contains("! Mon 01:00")
   expect user.press(driver.up).contains("this chore overlaps Milk")
+}
+
+test "a trade warns of each job that its taker would have at the same time as another" (seed: u64) {
+  house = random_house(seed, 4, 8)
+  for trade in search.suggest(house) {
+    (screen, after) = (offer_screen(trade, house).text(), outcome(trade, house))
+    for handover in trade.handovers {
+      for job in house.chore(handover.chore).jobs {
+        warning = "{house.person(handover.to).name}'s {job.label()} would overlap"
+        expect screen.contains(warning) == is_double_booked(after, handover.chore, job)
+      }
+    }
+  }
 }
