@@ -96,6 +96,7 @@ pub fn random_house(seed: u64, people_count: Size, chore_count: Size) -> Househo
 pub fn is_double_booked(house: Household, id: ChoreId, job: Job) -> Bool {
   owner = house.owners.get(id) else return false
   house.chores_of(owner).any(owned => {
-    house.chore(owned).jobs.any(other => other.title != job.title and other.schedule.overlaps(job.schedule))
+    house.chore(owned).jobs
+      .any(other => other.title != job.title and other.schedule.overlaps(job.schedule))
   })
 }

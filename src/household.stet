@@ -1,6 +1,6 @@
 // The family, its chores, and who owns each. This module knows nothing of screens or files.
 import bytes { Bytes }
-import ./chores { Chore, ChoreId, Rating, chore_burden, fits, is_same_but_for_ratings }
+import ./chores { Chore, ChoreId, Job, Rating, chore_burden, fits, is_same_but_for_ratings }
 import ./names { Name }
 import ./people { Person, PersonId }
 import ./pins { Pin }
@@ -82,13 +82,12 @@ pub fn Household.lanes(self) -> List<Lane> {
   lanes
 }
 
-// Returns another chore that needs this one's owner at the same time, if there is one.
-pub fn Household.clash(self, id: ChoreId) -> ChoreId? {
-  jobs = @chore(id).jobs
-  for other in @chores_of(try @owners.get(id)) {
-    if other == id { continue }
-    for other_job in @chore(other).jobs {
-      if jobs.any(job => job.schedule.overlaps(other_job.schedule)) { return other }
+// Returns another job that needs this one's owner at the same time. It may be in the same chore.
+pub fn Household.clash(self, id: ChoreId, job: Size) -> read Job? {
+  schedule = @chore(id).jobs[job].schedule
+  for owned in @chores_of(try @owners.get(id)) {
+    for at, other in @chore(owned).jobs {
+      if (owned, at) != (id, job) and other.schedule.overlaps(schedule) { return other }
     }
   }
 

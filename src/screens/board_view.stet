@@ -128,8 +128,8 @@ fn show_card(state: Board, card: Card, is_selected: Bool) {
 
   ui.label("{branch}{job.label()}", style: style)
   start = schedule_text.start_text(job.schedule)
-  if card.job == 0 and state.house.clash(card.chore) is not none {
-    ui.label("! {start}", style: styles.warning)
+  if state.house.clash(card.chore, card.job) is not none {
+    ui.label("{if card.job == 0 { "" } else { stem }}! {start}", style: styles.warning)
   } else {
     ui.label("{stem}{start}", style: styles.muted)
   }
@@ -145,6 +145,6 @@ pub fn detail(state: Board) -> Text {
   card = state.card() else return ""
   job = state.house.chore(card.chore).jobs[card.job]
   text = "{job.label()} · {schedule_text.full_text(job.schedule)}"
-  other = state.house.clash(card.chore) else return text
-  "{text} · this chore overlaps {state.house.chore(other).title()}"
+  other = state.house.clash(card.chore, card.job) else return text
+  "{text} · this job overlaps {other.label()}"
 }

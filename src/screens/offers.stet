@@ -65,9 +65,11 @@ fn Offers.show_offer(self, at: Size, house: Household) {
   }
 
   for handover in trade.handovers {
-    other = house.chore(after.clash(handover.chore) else continue)
-    (name, taken) = (house.person(handover.to).name, house.chore(handover.chore))
-    ui.text("  ! {name}'s {taken.title()} would overlap {other.title()}.", style: styles.warning)
+    name = house.person(handover.to).name
+    for job, taken in house.chore(handover.chore).jobs {
+      other = after.clash(handover.chore, job) else continue
+      ui.text("  ! {name}'s {taken.label()} would overlap {other.label()}.", style: styles.warning)
+    }
   }
 
   ui.label("")

@@ -79,7 +79,7 @@ test "two jobs at once are pointed out, before a trade and after it" {
   expect not user.press(driver.right).contains("!")
   expect user.press("t").contains("Ravi's Laundry would overlap Milk.")
   expect user.press("\r").contains("! Mon 01:00")
-  expect user.press(driver.up).contains("this chore overlaps Milk")
+  expect user.press(driver.up).contains("this job overlaps Milk")
 }
 
 test "a trade warns of each job that its taker would have at the same time as another" (seed: u64) {
