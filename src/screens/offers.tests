@@ -24,6 +24,28 @@ test "a trade lists all that each person would take" {
   expect words.contains("Arjun gives Milk, takes nothing lighter")
 }
 
+test "a trade says which of two chores with the same name is meant" {
+  var house = rated_house([[5, 1, 1], [1, 5, 5]], [0, 0, 1])
+  for id in house.chores.keys()[..2] {
+    var chore = copy house.chore(id)
+    chore.jobs[0].title = "Dishes"
+    house.update_chore(id, chore)
+  }
+
+  var user = Driver(house)
+  expect user.press("t").contains("gives Dishes (Mon 00:00), takes Milk")
+  expect user.press("\r").contains("Traded: Dishes (Mon 00:00) to Padma, Milk to Ravi.")
+}
+
+test "a trade tells apart people whose names begin alike" {
+  var house = rated_house([[5, 1], [1, 5]], [0, 1])
+  house.rename(house.people.keys()[0], "Venkata Lakshmi")
+  house.rename(house.people.keys()[1], "Venkata Lakshman")
+  words = Driver(house).press("t").words().list().join(" ")
+  expect words.contains("Venkata Lakshmi gives Dishes")
+  expect words.contains("Venkata Lakshman gives Laundry")
+}
+
 test "no shared screen tells how much someone would gain" {
   keys = each("", "{driver.right} {driver.right}", "t")
   expect Driver(rated_house([[5, 1], [1, 3]], [0, 1])).press(keys)
