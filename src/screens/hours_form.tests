@@ -1,7 +1,7 @@
 import ../fixtures { rated_house }
 import ../household { Household }
 import ../sample
-import ./driver { Driver, down, escape, right }
+import ./driver { Driver, clear_field, down, escape, right }
 
 test "an office week takes a few keys" {
   var user = Driver(Household())
@@ -18,6 +18,12 @@ test "hours that would cost someone a chore say so before they're saved" {
   _ = user.press(escape)
   expect user.house() == house
   expect user.press("ha\r").contains("Now unclaimed: Dishes.") and user.lane_sizes() == [1, 1]
+}
+
+test "they say which of two chores with the same name would be lost" {
+  var user = Driver(rated_house([[1, 1]], [0, 0]))
+  _ = user.press("{right}{down}e{clear_field}dishes\r\r\r\r")
+  expect user.press("ha").contains("Saving will unclaim Dishes (Mon 00:00).")
 }
 
 test "saving someone's hours keeps their PIN" {

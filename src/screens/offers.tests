@@ -1,4 +1,5 @@
 import extra/tui
+import ../schedule_text
 import ../fixtures { is_double_booked, monday_chore, random_house, rated_house }
 import ./driver { Driver, escape }
 
@@ -54,7 +55,7 @@ test "no shared screen tells how much someone would gain" {
 
 // Draws the dialog without the board, whose loads would show around it.
 fn offer_screen(trade: Trade, house: Household) -> tui.Frame {
-  var session = ui.Session.new((100, 20)), offers = Offers { suggested: [trade] }
+  var session = ui.Session.new((200, 20)), offers = Offers { suggested: [trade] }
   var state = Board { house }
   session.render((edit provider) => with ui.View = edit provider { _ = offers.show(edit state) })
 }
@@ -113,6 +114,30 @@ test "a trade warns of each job that its taker would have at the same time as an
         warning = "{house.person(handover.to).name}'s {job.label()} would overlap"
         expect screen.contains(warning) == is_double_booked(after, handover.chore, job)
       }
+    }
+  }
+}
+
+// Gives the people names that begin alike, and the chores just two titles between them.
+fn with_alike_names(take house: Household) -> Household {
+  for id in house.people.keys() { house.rename(id, "Mohammed Abdul {Int(id)}") }
+  for id in house.chores.keys() {
+    var chore = copy house.chore(id)
+    chore.jobs[0].title = if Int(id) % 2 == 0 { "Dishes" } else { "Milk" }
+    house.update_chore(id, chore)
+  }
+
+  house
+}
+
+test "who gives up which chore can be read from a trade, however alike the names are" (seed: u64) {
+  house = with_alike_names(random_house(seed, 4, 8))
+  for trade in search.suggest(house) {
+    lines = offer_screen(trade, house).text().lines().map(line => line.words().list().join(" "))
+    for handover in trade.handovers {
+      giver = "{house.person(handover.from).name} gives"
+      time = schedule_text.start_text(house.chore(handover.chore).jobs[0].schedule)
+      expect lines.any(line => line.cut_text("takes").0.contains(time) and line.contains(giver))
     }
   }
 }
