@@ -37,7 +37,7 @@
 - A PIN has at least four characters. Anyone can replace one that's forgotten, which erases that
   person's ratings. The ratings screen closes when its cursor hasn't moved for two minutes, which
   counts any time that the program was suspended.
-- No two people have the same name, whatever its case.
+- No two people have the same name, whatever its case. Chores may, and a trade then gives their times.
 - A week starts on Monday, by the computer's time zone. Any week's list shows the lanes as they are
   now, with no ratings or loads. Saving it again replaces that week's file.
 - One copy of the program can have a folder open at a time. A household that can't be read is left

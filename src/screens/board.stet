@@ -1,7 +1,9 @@
 // The household, and where the family is looking in it. board_view.stet draws this.
+import unicode
 import ../chores { Chore, ChoreId, fits }
 import ../household { Household, Lane }
 import ../people { PersonId }
+import ../schedule_text
 import ../week { Hour }
 
 // One job in a lane. `job` is its position in its chore.
@@ -9,6 +11,17 @@ pub data Card { chore: ChoreId, job: Size }
 
 pub fn cards(house: Household, ids: [ChoreId]) -> List<Card> {
   ids.flat_map(id => List.filled_by(house.chore(id).jobs.size, job => Card { chore: id, job }))
+}
+
+// Names a chore where its card isn't in view. If another has the same title, this adds its time.
+pub fn chore_name(house: Household, id: ChoreId) -> Text {
+  chore = house.chore(id)
+  key = unicode.name_key(chore.title())
+  if house.chores.count((_, other) => unicode.name_key(other.title()) == key) == 1 {
+    return chore.title()
+  }
+
+  "{chore.title()} ({schedule_text.start_text(chore.jobs[0].schedule)})"
 }
 
 pub data Board {

@@ -3,7 +3,7 @@ import extra/term_ui as ui
 import extra/tui { Frame, Style }
 import ../people { PersonId }
 import ../week { Day, HomeHours, Hour, hours_in_week }
-import ./board { Board }
+import ./board { Board, chore_name }
 import ./styles
 
 pub type HoursForm { person: PersonId, home: HomeHours, cursor: Hour = 0 }
@@ -74,7 +74,7 @@ fn HoursForm.missed_chores(self, state: Board) -> List<Text> {
   var titles = List<Text>()
   for id in state.house.chores_of(@person) {
     chore = state.house.chore(id)
-    if chore.first_hour_away(@home) is not none { titles.push(chore.title()) }
+    if chore.first_hour_away(@home) is not none { titles.push(chore_name(state.house, id)) }
   }
 
   titles

@@ -6,8 +6,11 @@ import ../household { Household }
 import ../people { PersonId }
 import ../search
 import ../trades { Trade }
-import ./board { Board }
+import ./board { Board, chore_name }
 import ./styles
+
+// The column of names grows to fit them, up to this width. A longer one wraps.
+const max_name_width = 24
 
 pub type Offers { suggested: List<Trade>, selected: Size = 0 }
 
@@ -44,7 +47,7 @@ fn make_trade(trade: Trade, edit state: Board) {
   state.house = outcome(trade, state.house)
   state.move_down(0)
   moves = trade.handovers.map(
-    each => "{state.house.chore(each.chore).title()} to {state.lane_name(each.to)}"
+    each => "{chore_name(state.house, each.chore)} to {state.lane_name(each.to)}"
   )
   state.notice = "Traded: {moves.join(", ")}."
 }
@@ -53,11 +56,16 @@ fn Offers.show_offer(self, at: Size, house: Household) {
   trade = @suggested[at]
   after = outcome(trade, house)
   traders = trade.traders()
-  names = traders.map(id => house.person(id).name).join(", ")
-  ui.label("{at + 1} of {@suggested.size}: {names}", style: styles.heading)
+  names = traders.map(id => house.person(id).name)
+  ui.label("{at + 1} of {@suggested.size}: {names.join(", ")}", style: styles.heading)
+  var name_width = 12
+  for name in names {
+    name_width = max(name_width, min(tui.display_width(name), max_name_width))
+  }
+
   for person in traders {
     ui.row(gap: 1, padding: (2, 0), () => {
-      ui.label(house.person(person).name, width: :fixed(12))
+      ui.text(house.person(person).name, width: :fixed(name_width))
       ui.text(share_text(trade, person, house), width: :fill)
       is_lighter = trades.is_lighter(person, house, after)
       ui.label(if is_lighter { "lighter" } else { "no change" }, style: Style { bold: is_lighter })
@@ -78,7 +86,7 @@ fn Offers.show_offer(self, at: Size, house: Household) {
 fn share_text(trade: Trade, person: PersonId, house: Household) -> Text {
   var given = List<Text>(), taken = List<Text>()
   for handover in trade.handovers {
-    title = house.chore(handover.chore).title()
+    title = chore_name(house, handover.chore)
     if handover.from == person { given.push(title) }
     if handover.to == person { taken.push(title) }
   }
