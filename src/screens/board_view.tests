@@ -49,6 +49,17 @@ test "each load is beside its owner's name" {
   }
 }
 
+test "long names are shown in full beside their loads, unless that would hide a load" {
+  count = each(2, 12, 20)
+  var house = random_house(1, count, 0)
+  for id in house.people.keys() { house.rename(id, "Mohammed Abdul {Int(id) + 1}") }
+  words = Driver(house).press("").cut_text("╭").0.words().list()
+  expect words.count(word => word == "0") == count
+  if count <= 12 {
+    expect house.people.all((_, person) => words.join(" ").contains("{person.name} 0"))
+  }
+}
+
 test "planning and shopping are nested under their chore" {
   screen = Driver(sample.family(), (80, 30)).press("")
   expect screen.contains("├ Plan: Menu") and screen.contains("└ Buy: Veg")
