@@ -9,12 +9,13 @@ import ./board { Board, Card, cards }
 import ./styles
 
 const min_lane_width = 20
-const min_load_width = 26
+const min_name_width = 9
+const bar_width = 17  // for a load's number and its bar
 const card_height = 2
 
 pub fn show(state: Board) {
   ui.with_size((columns, rows) => {
-    loads(state.house, max(columns / min_load_width, 1), rows / 3)
+    loads(state.house, columns, rows / 3)
     lanes(state, max(columns / min_lane_width - 1, 1))
   })
 }
@@ -23,25 +24,34 @@ fn load_text(house: Household, person: PersonId) -> Text {
   "{house.load(person)}{if house.has_unrated_load(person) { "+?" } else { "" }}"
 }
 
-fn loads(house: Household, per_row: Size, max_rows: Size) {
+// Names get the room that they need, unless that would push a load off the screen.
+fn name_width(house: Household, columns: Size, max_rows: Size) -> Size {
+  longest = house.people.map((_, person) => tui.display_width(person.name)).max() else 0
+  needed_per_row = max(house.people.size.ceil_div(max(max_rows, 1)), 1)
+  max(min(longest, columns / needed_per_row - bar_width), min_name_width)
+}
+
+fn loads(house: Household, columns: Size, max_rows: Size) {
   members = house.people.keys()
   heaviest = members.map(id => house.load(id)).max() else return
+  width = name_width(house, columns, max_rows)
+  per_row = max(columns / (width + bar_width), 1)
   ui.column(
     height: :at_most(max_rows),
     padding: (1, 0),
     () => for group in members.chunks(per_row) {
       ui.row(gap: 2, () => {
-        for id in group { load_bar(house, id, heaviest) }
+        for id in group { load_bar(house, id, width, heaviest) }
         for _ in group.size..per_row { ui.spacer() }
       })
     },
   )
 }
 
-fn load_bar(house: Household, person: PersonId, heaviest: Int) {
+fn load_bar(house: Household, person: PersonId, name_columns: Size, heaviest: Int) {
   style = Style { color: styles.lane_color(person) }
   ui.row(width: :fill, gap: 1, () => {
-    ui.label(house.person(person).name, style: style, width: :fixed(9))
+    ui.label(house.person(person).name, style: style, width: :fixed(name_columns))
     ui.label(load_text(house, person), align: :right, width: :fixed("{heaviest}+?".size))
     ui.canvas(height: :fixed(1), (edit frame) => {
       cells = (house.load(person) * frame.columns).ceil_div(max(heaviest, 1))
