@@ -10,9 +10,11 @@ limits src/main.stet
   only src/screens/ratings may use src/privacy.Access.rating
   only src/screens/ratings, src/sample may use src/household.Household.rate
   only src/household, src/sample may use src/chores.Job.rate
+  only src/household may use src/chores.Chore.forget_ratings
   // A rating can be worked out from a chore's weight, from a load before and after a trade, or from
   // the saved bytes.
   only src/household, src/search may use src/chores.Chore.weight
   only src/trades, src/screens/board_view may use src/household.Household.load
+  only src/screens/offers may use src/trades.is_lighter
   only src/household_file may use bytes.encode, bytes.encode_to
   only src/folder may use src/household_file.encode

@@ -59,6 +59,7 @@ pub fn Household.chores_of(self, owner: PersonId?) -> List<ChoreId> {
 // Returns the lane of unclaimed chores, and then one lane for each person.
 pub fn Household.lanes(self) -> List<Lane> {
   claim result.size == @people.size + 1 and result[0].owner is none
+  claim every at, id in @people.keys() { result[at + 1].owner == id }
 
   // Every chore is in a lane, which is its owner's, and nobody has two lanes.
   claim every id, _ in @chores {

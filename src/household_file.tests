@@ -1,4 +1,5 @@
 import codec
+import ./fixtures { random_house }
 import ./sample
 
 // The sample, as the first version saved it.
@@ -25,4 +26,12 @@ test "a stretch that's zeroed, missing or added isn't read as a household" {
   }
 
   expect decode(file + [0]) is none
+}
+
+// The claim about reading back uses `==`, which would let these come back in any order.
+test "the people and the chores are read back in the same order" (seed: u64) {
+  house = random_house(seed, 12, 20)
+  read_back = decode(encode(house)) else panic("it was just saved")
+  expect read_back.people.keys() == house.people.keys()
+  expect read_back.chores.keys() == house.chores.keys()
 }
