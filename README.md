@@ -35,26 +35,29 @@ about it, finds trades that leave nobody worse off, and saves the week's list.
 A person's load is the minutes a week of each job in their lane, times their own rating of it.
 
 A PIN keeps the family out of each other's ratings on the screen. The saved file isn't encrypted,
-and someone who watches a load change as a chore moves can work a rating out.
+and anyone who can divide can work a rating out from a load: at a glance if its lane has one job,
+or else by moving a chore in or out.
 
 ## How sure it is
 
 **Proved**
-- Every chore is listed once: in its owner's lane, or in Unclaimed if it has no owner.
+- Everyone has a lane. Every chore is listed once: in its owner's lane, or in Unclaimed if it has no
+  owner.
 - Nobody ever owns a chore unless they're home for every minute of it, with its planning and
-  shopping. Anyone who is home for all that can be given it. A chore that's being carried never
-  stops with someone who'd be away.
+  shopping. Anyone who is home for all that can be given it. Left and right never carry a chore to
+  someone who'd be away.
 - A load is exactly the sum above, over the jobs that its owner has rated, and it's flagged just
   when that leaves a job out.
 - Each change to the household leaves the other people, chores, owners and ratings alone. A new name
   or new hours keep the PIN. New hours, a new time or a removal unclaim just the chores that they
-  have to.
+  have to. An edit replaces its chore whole, so that it keeps that chore's ratings is only tested.
 - No change can replace or drop a person's PIN without erasing their ratings.
 - The bytes that a household is saved as read back as the same household. If any one of them is
   changed, the file is refused. A file from before there were checksums has no such protection until
-  it's next saved.
-- The household is saved only after the folder has been locked, and its file has been read or found
-  to be missing.
+  it's next saved. That the lanes and chores come back in the same order is only tested.
+- The household is saved only after a folder has been locked. A save first reads the file, and
+  replaces it only if it's missing or holds a household that the program remembers as its own. That
+  it locks the right folder, keeps the lock and remembers the right households is only tested.
 
 These proofs stop short of the screens: that a key asks for the right change, and that the lanes and
 loads are drawn as they were worked out, is only tested. They say nothing of a call that panics.
@@ -72,11 +75,13 @@ load. That closes the direct ways to a rating, but it's no proof of secrecy.
 - That nobody is shown another's ratings. Households of up to 20 people that differ only in those
   look the same in every lane and dialog, as long as their loads agree. A suggested trade looks the
   same however much it gains, but which trades are found, and their order, does depend on ratings.
-- That a PIN matches nothing else, and that the ratings screen closes when it's left alone.
+- That a PIN matches nothing else, and that the ratings screen closes when it's left alone, even
+  while the program is suspended.
 - That the search finds each chore's best trade, which is compared with trying every way to share
   out six chores, with their planning and shopping, among four people.
 - That each form changes what it says and nothing more, which is compared with a plain model.
-- What the screens and the week's list show.
+- What the screens and the week's list show, including which jobs overlap.
 - That damage to more than one byte is noticed, such as a file that's cut short.
-- Saving through power cuts, kills, a closed terminal and a full disk, and keeping a second copy out.
+- Saving through power cuts, kills, Ctrl-Z, a closed terminal and a full disk, and keeping a second
+  copy out.
 - The built program, with 20 people and 120 chores.
