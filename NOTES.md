@@ -1,41 +1,35 @@
 # Notes
 
 ## Open questions
-- **How private can a rating be, when every load is on show?** Not very. In the sample, Ananya has
-  one job of 105 minutes a week and a load of 210, so she rated it 2. Anyone can learn any other
-  rating with no PIN, by moving a chore into a lane or changing a job's length, and then undoing
-  that. The suggested trades give hints too: "no change" means that what someone gives and takes
-  weigh the same to them. The spec asks for both, so loads are exact, and no shared screen or list
-  shows a rating itself. The alternative is to show a load only behind its owner's PIN.
-- **Should it take someone's PIN to act for them?** Taken as no. Anyone at the keyboard can give them
-  a chore, change their hours, make their trade or remove them, or replace their PIN and rate in
-  their name. There's no undo. Asking for the PIN would need another way to recover a lost one.
-- **Is a trade of four or more chores wanted?** Taken as no, since the spec limits only the people
-  and a small trade is easier to agree on. So three small chores for a large one is never suggested.
-- **Should a file from before there were checksums get one as soon as it's opened?** Taken as no, so
-  that looking at a board doesn't shut the earlier version out of it. But until its next change,
-  about one flipped bit in four opens as a different household.
-- **Can the planning or shopping have a different owner from its chore?** Taken as no. It has its
-  own time and its own rating, but it moves with its chore, so that the unseen work is never left
-  behind with the last owner.
-- **May one person have two jobs at the same time?** Taken as yes, since some go together, like
-  laundry and cooking. The board and the suggested trades mark an overlap with `!`.
+- **Does a taker "miss" a turn that someone else already covers?** Taken as yes. The warning before
+  a move or a trade counts every turn that their trips touch, so fewer may then read `NEEDS COVER`.
+- **Does the board's count include this week's days that have passed?** Taken as yes, so that it
+  agrees with the two weeks' lists. `f` starts from today, so it can leave some of them.
+- **Should an earlier week be kept as it was?** Taken as no. A change of hours or times ends the
+  covers that no longer fit, even past ones, and the screen counts those too.
 
 ## Rules that must always hold
 1. Every chore is in exactly one lane: its one owner's, or Unclaimed.
-2. Nobody is offered a job, or left holding one, at an hour when they're away.
-3. A suggested trade makes someone's load lighter and nobody's heavier, by their own ratings.
+2. Nobody is offered a chore, or left owning one, unless their usual hours include all of it. Nobody
+   is offered a turn, or listed for one, unless they're in for all of it.
+3. A suggested trade makes someone's load on the board lighter and nobody's heavier, by their own
+   ratings.
 4. My load goes by my ratings and nobody else's, and it counts the planning and shopping.
-5. Nobody else is shown my ratings, though they can work them out, as the first question says.
+5. Nobody else is shown my ratings, though they can work them out from the loads.
 6. The saved board isn't lost to a crash, a full disk or a second copy of the program.
 7. A change touches only what it's about. It never costs anyone else their hours, PIN or ratings.
 8. A saved board that's damaged is reported and left alone, and never opened as a different one. Files
    from before there were checksums are the exception.
+9. Every turn is on its week's list exactly once: with one person, or visibly with nobody.
+10. A trip or a cover never changes who owns a chore, or any turn that it doesn't touch.
 
 ## Other rules
+- Loads are exact and public, the week's too. Acting for someone needs no PIN, and has no undo.
+- Planning and shopping have their own times and ratings, but change lanes with their chore.
+- One person may be given two jobs or turns at the same time by hand. That's marked with `!`.
 - Every job has days, a start and a length of up to a day. It may run past midnight, and from Sunday
   into Monday.
-- Hours at home are whole hours, and the same every week. They aren't private, and need no PIN. A
+- Usual hours at home are whole hours, and the same every week. They aren't private, and need no PIN. A
   new person is away until they give theirs.
 - A chore becomes unclaimed if its owner is removed, or if a change of hours or times would leave
   them away for any of it. The screen says so.
@@ -44,18 +38,40 @@
 - A suggested trade moves two or three chores, and never an unclaimed one. The list has each chore's
   best trade, by the total that it takes off the loads, with the best first.
 - A trade says whose load gets lighter, but not by how much. Anyone at the keyboard can make it.
+- A turn is one job, planning and shopping included, on the date when it starts. All times are by
+  the wall clock. Someone is in for a turn if their usual hours include every minute of it and their
+  trips include none.
+- A trip runs from a date and whole hour until a later one, when its person is back. Its dates need
+  their years. Trips may overlap, or be past. Removing one asks first.
+- A trip changes no lane, no load on the board and no choice of trades. Before a move or a trade,
+  the screen says how many of the chore's turns, from today on, its taker would miss, if any.
+- A turn whose owner isn't in, and that has no cover, reads `NEEDS COVER`. The board counts those
+  for this week and next, if there are any. An unclaimed chore's turn reads `UNCLAIMED`, and isn't
+  counted.
+- Any turn can be covered by anyone who's in for it. They're offered in lane order, with `!` if a
+  turn that they'll really do overlaps it. Choosing the owner clears the cover.
+- A week's load is the turns that someone will really do that week, by their own ratings.
+- `f` proposes cover for the week's turns that have nobody, from today on, in the list's order. Each
+  goes to whoever would then have the lowest week's load, among those who are in, have rated the job
+  and have no overlapping turn in any week. Earlier proposals count, and ties go by lane order.
+- A cover stays when its chore changes lanes, or its job changes its name or time. It ends if the
+  coverer becomes the owner, is removed or is no longer in, or if its turn no longer exists.
+- Removing a trip ends the covers of its person's own turns that it touched, if they're now in.
+- The screen says how many covers a change ended, if any.
 - A PIN has at least four characters. Anyone can replace one that's forgotten, which erases that
   person's ratings. The ratings screen closes when its cursor hasn't moved for two minutes, which
   counts any time that the program was suspended.
 - No two people have the same name, whatever its case. Chores may, and a trade then gives their
   times.
 - A week starts on Monday, by the computer's time zone. Any week's list shows the lanes as they are
-  now, with no ratings or loads. Saving it again replaces that week's file.
+  now, with its covers, and starts with the trips that include any of its seven days. The saved list
+  has no ratings or loads. Saving it again replaces that week's file.
 - One copy of the program can have a folder open at a time. A household that can't be read is left
   alone, and `--sample` never replaces a saved one.
 - The saved file has a checksum, and one that doesn't match counts as unreadable. A file from before
-  there were checksums still opens, unchecked, and gets one at its next change. That earlier version
-  of the program can't open it after that.
+  there were checksums still opens, unchecked, and gets one at its next change.
+- A board from before there were trips opens with no trips or covers. Earlier versions of the
+  program can't open it after its next change.
 - A change is saved straight after it's drawn, and before Ctrl-C or Ctrl-Z takes effect.
 - If household.dat is replaced or damaged while the board is open, it's left alone, and saving fails
   until it's moved away.
