@@ -1,9 +1,13 @@
 // People and chores for the tests of several modules.
 import random
+import time { Date }
 import ./chores { Chore, ChoreId, Job, Kind }
+import ./dates { DayNumber }
 import ./household { Household }
 import ./people { Person, PersonId }
 import ./pins { Pin }
+import ./sample
+import ./trips { Trip, dated_hour }
 import ./week { Day, HomeHours, Schedule }
 
 // Returns the hours of someone who is always home, apart from these hours of the week.
@@ -14,6 +18,32 @@ pub fn home_except(away: [Int]) -> HomeHours {
 }
 
 pub fn person(name: Str, away: [Int] = []) -> Person { Person { name, home: home_except(away) } }
+
+// March 2027 begins on a Monday.
+pub fn march_date(day: Int) -> Date { Date { year: 2027, month: 3, day } }
+
+pub fn march(day: Int) -> DayNumber { march_date(day).day_number() }
+
+// Returns a trip from one day and hour of March 2027 until another.
+pub fn trip(from_day: Int, from_hour: Int, until_day: Int, until_hour: Int) -> Trip {
+  Trip {
+    from: dated_hour(march_date(from_day), from_hour),
+    until: dated_hour(march_date(until_day), until_hour),
+  }
+}
+
+pub fn wedding() -> Trip { trip(12, 19, 14, 18) }
+
+pub fn named(house: Household, name: Str) -> PersonId {
+  house.people.keys().first_where(id => house.person(id).name == name) else panic("no such person")
+}
+
+// Returns the sample, in which one person has gone to the wedding.
+pub fn sample_without(name: Str) -> Household {
+  var house = sample.family()
+  house.add_trip(named(house, name), wedding())
+  house
+}
 
 pub fn monday_job(kind: Kind, title: Str, hour: Int, minutes: Int = 60) -> Job {
   Job(kind, title, Schedule { days: [:monday], start: hour * 60, minutes })

@@ -4,6 +4,7 @@ import ./chores { Chore, ChoreId, Job, Rating, chore_burden, fits, is_same_but_f
 import ./names { Name }
 import ./people { Person, PersonId }
 import ./pins { Pin }
+import ./trips { Trip }
 import ./week { HomeHours, Hour }
 
 pub type Household {
@@ -187,6 +188,30 @@ pub fn Household.set_hours(edit self, id: PersonId, home: HomeHours) {
 
   @owners.retain((chore, owner) => owner != id or @chores[chore].first_hour_away(home) is none)
   @people[id].home = home
+}
+
+pub fn Household.add_trip(edit self, id: PersonId, trip: Trip) {
+  require @people.has(id)
+
+  claim @people.get(id) == Person { ..old @people[id], trips: old @people[id].trips + [trip] }
+  claim keeps_other_people(old self, self, id)
+  claim identical(@chores, old @chores) and identical(@owners, old @owners)
+
+  @people[id].trips.push(trip)
+}
+
+pub fn Household.remove_trip(edit self, id: PersonId, at: Size) {
+  require @people.get(id) is some(person) and at < person.trips.size
+
+  claim @people.get(id) == Person {
+    ..old @people[id],
+    trips: (old @people)[id].trips[..at] + (old @people)[id].trips[at + 1..],
+  }
+
+  claim keeps_other_people(old self, self, id)
+  claim identical(@chores, old @chores) and identical(@owners, old @owners)
+
+  _ = @people[id].trips.remove(at)
 }
 
 pub fn Household.remove_person(edit self, id: PersonId) {

@@ -1,6 +1,7 @@
 import codec
-import ./fixtures { random_house }
+import ./fixtures { march_date, random_house, sample_without }
 import ./sample
+import ./week_list
 
 // The sample, as the first version saved it.
 const before_checksums: [u8] = embed "golden/before_checksums.dat"
@@ -10,6 +11,20 @@ test "a household that was saved before there were checksums is still read" {
   expect house.people.map((id, _) => house.load(id)) == [735, 600, 2430, 1170, 840, 1395, 210, 560]
   expect house.people.all((_, person) => person.pin is some(pin) and pin.matches("1234"))
   expect house.chores_of(none).size == 2
+}
+
+// The sample, and its list for the week of 8 March 2027, as the version before trips saved them.
+const before_trips: [u8] = embed "golden/before_trips.dat"
+const list_before_trips: [u8] = embed "golden/before_trips.txt"
+
+test "a household from before there were trips opens with none, and gives the same list" {
+  house = decode(each(before_checksums, before_trips)) else panic("it's a valid file")
+  expect house == sample.family() and house.people.all((_, person) => person.trips.is_empty())
+  expect week_list.text(house, march_date(8)).bytes == list_before_trips
+}
+
+test "a trip is saved" {
+  expect decode(encode(sample_without("Lakshmi"))) == sample_without("Lakshmi")
 }
 
 test "a file that was saved with a checksum is still read" {

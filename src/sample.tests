@@ -1,3 +1,4 @@
+import ./fixtures { sample_without }
 import ./search
 
 test "the sample has unclaimed chores, and trades among both two and three people" {
@@ -15,4 +16,11 @@ test "trading comes to an end, with nobody worse off than at the start" {
 
   expect house != start and house.chores_of(none) == start.chores_of(none)
   expect house.people.all((id, _) => house.load(id) <= start.load(id))
+}
+
+test "a trip changes no lane, no load on the board and no trade" {
+  (before, after) = (family(), sample_without("Lakshmi"))
+  expect after.lanes() == before.lanes()
+  expect before.people.all((id, _) => after.load(id) == before.load(id))
+  expect search.suggest(after) == search.suggest(before) and search.suggest(after).size == 9
 }

@@ -11,7 +11,7 @@ pub table Day | short: Str | title: Str {
 }
 
 pub const hours_in_week = 7 * 24
-const minutes_in_day = 24 * 60
+pub const minutes_in_day = 24 * 60
 
 // An hour of the week, counted from the midnight that begins Monday.
 pub type Hour = Int where 0 <= it < hours_in_week
@@ -41,7 +41,7 @@ pub fn Schedule.overlaps(self, other: Schedule) -> Bool {
 pub data HomeHours { is_home: [Bool; hours_in_week] = [false; hours_in_week] }
 
 // The minute is counted from the start of `day`, and may fall in the next day.
-spec fn is_home_at(home: HomeHours, day: Day, minute: Int) -> Bool {
+pub spec fn is_home_at(home: HomeHours, day: Day, minute: Int) -> Bool {
   home.is_home[(Int(day) * 24 + minute / 60).floor_mod(168)]
 }
 
@@ -60,12 +60,25 @@ pub fn HomeHours.first_hour_away(self, schedule: Schedule) -> Hour? {
   claim if result is some(hour) { not @is_home[hour] }
 
   for day in schedule.days {
-    for hour_of_day in schedule.start / 60..(schedule.start + schedule.minutes).ceil_div(60) {
-      hour = (Int(day) * 24 + hour_of_day) % hours_in_week
-      spec first_minute = max(schedule.start, hour_of_day * 60)
-      prove is_home_at(self, day, first_minute) == @is_home[hour]
-      if not @is_home[hour] { return hour }
-    }
+    if @first_hour_away_on(day, schedule) is some(hour) { return hour }
+  }
+
+  none
+}
+
+// The same, for just the turn that starts on this day.
+pub fn HomeHours.first_hour_away_on(self, day: Day, schedule: Schedule) -> Hour? {
+  claim (result is none) == every minute in schedule.start..schedule.start + schedule.minutes {
+    is_home_at(self, day, minute)
+  }
+
+  claim if result is some(hour) { not @is_home[hour] }
+
+  for hour_of_day in schedule.start / 60..(schedule.start + schedule.minutes).ceil_div(60) {
+    hour = (Int(day) * 24 + hour_of_day) % hours_in_week
+    spec first_minute = max(schedule.start, hour_of_day * 60)
+    prove is_home_at(self, day, first_minute) == @is_home[hour]
+    if not @is_home[hour] { return hour }
   }
 
   none

@@ -1,6 +1,7 @@
 // The week's list, as plain text for the kitchen wall or the family's group chat. It has no ratings
 // or loads, since it may leave the house.
 import time { Date }
+import ./dates { day_and_month }
 import ./household { Household }
 import ./week { Day, MinuteOfDay }
 
@@ -9,8 +10,6 @@ fn heading(day: Day, monday: Date) -> Text {
   date = monday.plus_days(Int(day)) else return day.title
   "{day.title} {day_and_month(date)}"
 }
-
-fn day_and_month(date: Date) -> Text { "{date.day} {time.month_names[date.month - 1]}" }
 
 fn lines_for(house: Household, day: Day) -> List<Text> {
   var lines = List<(MinuteOfDay, Text)>()
