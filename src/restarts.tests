@@ -2,7 +2,7 @@
 import tasks
 import extra/tui
 import server/scenarios { HostProcess, becomes_true, main_host, start_command }
-import ./fixtures { rated_house }
+import ./fixtures { rated_house, sample_without }
 import ./household { Household }
 import ./household_file
 import ./main as program
@@ -65,7 +65,8 @@ test "someone who is rating is told that their ratings aren't being saved" with 
 }
 
 test "a failed save is shown whatever is open, until one works" with scenarios {
-  keys = each("", " ", "?", "a", "c", "e", "h", "n", "p", "r", "r1234\r", "t", "w", "x", "X")
+  keys =
+    each("", " ", "?", "a", "c", "e", "h", "n", "o", "oa", "p", "r", "r1234\r", "t", "w", "x", "X")
   scenarios.run(program.main, autostart: false, () => {
     process = open_board("2 chores")
     main_host().edit_disk(disk => disk.free_bytes = 0)
@@ -113,6 +114,25 @@ test "the file keeps up with the board, faster than anyone can press another key
       _ = tasks.sleep(20ms)
       expect twin.house() != before and saved_household() == twin.house()
     }
+  })
+}
+
+// Types the keys, and kills the program straight after one more Enter.
+fn kill_after_entering(process: HostProcess, keys: Str) {
+  process.type_text(keys)
+  _ = tasks.sleep(1s)
+  process.type_text("\r")
+  _ = tasks.sleep(20ms)
+  process.signal(:kill)
+  _ = process.wait_for_exit(1s)
+}
+
+const wedding_but_for_enter = "oa12 March 2027\r19\r14 March 2027\r18"
+
+test "a trip outlives a program that's stopped straight after it" with scenarios {
+  scenarios.run(program.main, autostart: false, () => {
+    kill_after_entering(open_board("2 chores"), "{right.repeat(3)}{wedding_but_for_enter}")
+    expect saved_household() == sample_without("Lakshmi")
   })
 }
 

@@ -1,4 +1,5 @@
-// Schedules as people type and read them.
+// Schedules and dates as people type and read them.
+import time { Date }
 import ./week { Day, Days, MinuteOfDay, Minutes, Schedule }
 
 // Reads days such as "daily", "weekends", "mon, thu" or "fri-mon". Each is listed once, in order.
@@ -47,6 +48,33 @@ pub fn parse_clock(text: Str) -> MinuteOfDay? {
 }
 
 pub fn parse_minutes(text: Str) -> Minutes? { Minutes.of(try text.trim().parse_digits(10)) }
+
+pub type DateProblem = unreadable | no_such_day
+
+// Reads a date such as "12 March 2027", "12 mar 2027" or "2027-03-12". The year is never guessed,
+// since a trip may be past.
+pub fn parse_date(text: Str) -> Date {
+  (year, month, day) = date_parts(text.trim().lower_ascii()) else fail DateProblem.unreadable
+  Date.of(year, month, day) else fail DateProblem.no_such_day
+}
+
+fn date_parts(typed: Str) -> (Int, Int, Int)? {
+  (year, month, day) = match typed.replace("-", " ").words().list() {
+    [first, second, third] if first.size == 4 =>
+      (first.parse_digits(10), second.parse_digits(10), third.parse_digits(10))
+    [first, second, third] if third.size == 4 =>
+      (third.parse_digits(10), parse_month(second), first.parse_digits(10))
+    else => return none
+  }
+
+  (try year, try month, try day)
+}
+
+// Three letters are enough to tell the months apart.
+fn parse_month(word: Str) -> Int? {
+  at = time.month_names.find_where(name => word.size >= 3 and name.lower_ascii().starts_with(word))
+  (try at) + 1
+}
 
 // Writes days in a form that `parse_days` reads.
 pub fn days_text(days: Days) -> Text {

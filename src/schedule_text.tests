@@ -42,3 +42,23 @@ test "nothing that's typed causes a panic" (text: Text) {
 
 expect full_text(Schedule { days: [:monday, :tuesday, :wednesday], start: 390, minutes: 45 })
   == "Mon-Wed 06:30, 45 min"
+
+test "a date is read by its month's name, or with its year first" {
+  typed = each("12 March 2027", " 12  mar 2027 ", "12-MAR-2027", "2027-03-12", "2027-3-12")
+  expect parse_date(typed) == Date { year: 2027, month: 3, day: 12 }
+}
+
+test "a date that could mean several days isn't guessed at" {
+  typed = each("", "12 March", "12 March 27", "12 ma 2027", "12-03-2027", "1 March 2027 x")
+  expect parse_date(typed) fails :unreadable
+}
+
+test "an impossible date is told from one that can't be read" {
+  typed = each("30 February 2027", "29 feb 2027", "0 May 2027", "2027-13-01")
+  expect parse_date(typed) fails :no_such_day
+}
+
+test "any date is read as it's written" (date: Date) {
+  expect parse_date("{date}") == date
+  expect parse_date("{date.day} {time.month_names[date.month - 1]} {date.year.zero_pad(4)}") == date
+}

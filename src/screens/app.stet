@@ -13,12 +13,16 @@ import ./offers { Offers }
 import ./ratings { Ratings }
 import ./removal { Removal }
 import ./styles
+import ./trip_form { TripForm }
+import ./trip_list { TripList }
 import ./week_sheet { WeekSheet }
 
 pub type Dialog =
   | job(JobForm)
   | name(NameForm)
   | hours(HoursForm)
+  | trips(TripList)
+  | trip(TripForm)
   | removal(Removal)
   | ratings(Ratings)
   | offers(Offers)
@@ -78,6 +82,11 @@ fn App.show_dialog(edit self) {
     :job(form) => form.show(edit @board)
     :name(form) => form.show(edit @board)
     :hours(form) => form.show(edit @board)
+    :trips(list) => {
+      request = list.show(@board.house) else return
+      return @follow_up(list.person, request)
+    }
+    :trip(form) => form.show(edit @board)
     :removal(question) => question.show(edit @board)
     :ratings(screen) => screen.show(edit @board.house)
     :offers(screen) => screen.show(edit @board)
@@ -86,6 +95,14 @@ fn App.show_dialog(edit self) {
   }
 
   if is_done { @dialog = none }
+}
+
+fn App.follow_up(edit self, person: PersonId, request: trip_list.Request) {
+  @dialog = match request {
+    :add => :trip(TripForm(person))
+    :remove(at) => :removal(:trip(person, at))
+    :close => none
+  }
 }
 
 fn App.carrying_keys(edit self) {
@@ -122,6 +139,7 @@ fn App.card_keys(edit self, card: Card) {
 fn App.person_keys(edit self, person: PersonId) {
   if ui.is_pressed(:char('h'), help: "hours") { @dialog = :hours(HoursForm(person, @board)) }
   if ui.is_pressed(:char('r'), help: "rate") { @dialog = :ratings(Ratings(person, @board.house)) }
+  if ui.is_pressed(:char('o')) { @dialog = :trips(TripList(person)) }
   if ui.is_pressed(:char('n')) { @dialog = :name(NameForm(person, @board)) }
   if ui.is_pressed(:char('X')) { @dialog = :removal(:person(person)) }
 }

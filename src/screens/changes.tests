@@ -2,15 +2,23 @@
 // claims in household.stet can't see a form that passes the wrong chore, or leaves part of one out.
 import random
 import ../chores { Kind }
-import ../fixtures { pin_of, random_house }
+import ../fixtures { pin_of, random_house, trip }
 import ../household { Household }
 import ../people { PersonId }
 import ../search
+import ../trips { Trip }
 import ../week { Day, HomeHours, Schedule }
 import ./board { Card }
 import ./driver { Driver, clear_field, down, escape, right }
 
-data ModelPerson { id: PersonId, name: Text, home: HomeHours = HomeHours {}, pin: Text? = none }
+data ModelPerson {
+  id: PersonId,
+  name: Text,
+  home: HomeHours = HomeHours {},
+  pin: Text? = none,
+  trips: List<Trip> = [],
+}
+
 data ModelJob { kind: Kind, title: Text, schedule: Schedule, ratings: Map<PersonId, Int> = Map() }
 data ModelChore { jobs: List<ModelJob>, owner: PersonId? = none }
 data Model { people: List<ModelPerson>, chores: List<ModelChore> }
@@ -23,7 +31,7 @@ fn Model.of(house: Household, ids: [PersonId]) -> Model {
     pin = person.pin.map(
       saved => [pin_of(id), "{new_pin}"].first_where(typed => saved.matches(typed)) else "unknown"
     )
-    ModelPerson { id, name: person.name, home: person.home, pin }
+    ModelPerson { id, name: person.name, home: person.home, pin, trips: person.trips }
   })
 
   var planned = List<ModelChore>()
@@ -125,6 +133,25 @@ fn Family.toggle_a_day(edit self) {
   for hour in day * 24..day * 24 + 24 { hours[hour] = was_away }
 }
 
+// Trips fall in the first three weeks of March 2027. One that doesn't end later is refused.
+fn Family.add_trip(edit self) {
+  (at, from_day) = (@go_to_person(), @dice.between(1, 14))
+  (from_hour, until_day, until_hour) = (@dice.below(24), from_day + @dice.below(6), @dice.below(24))
+  @press("oa{from_day} March 2027\r{from_hour}\r{until_day} March 2027\r{until_hour}\r{escape}")
+  if (from_day, from_hour) >= (until_day, until_hour) { return }
+  @model.people[at].trips.push(trip(from_day, from_hour, until_day, until_hour))
+}
+
+fn Family.remove_trip(edit self) {
+  at = @go_to_person()
+  listed = @model.people[at].trips.sorted_by(each => each.from)
+  if listed.is_empty() { return }
+  row = @dice.below(listed.size)
+  @press("o{down.repeat(row)}xy")
+  edit held = @model.people[at].trips
+  _ = held.remove(held.find(listed[row]) else panic("it was listed"))
+}
+
 fn Family.remove_person(edit self) {
   at = @go_to_person()
   @press("Xy")
@@ -204,13 +231,15 @@ fn Family.back_out(edit self) {
   }
 
   _ = @go_to_person()
-  for keys in ["n1", "hd", "X", "r0000\r1", "r\x12{new_pin}\r"] { @press("{keys}{escape}") }
+  for keys in ["n1", "hd", "X", "oa1\r", "ox", "r0000\r1", "r\x12{new_pin}\r"] {
+    @press("{keys}{escape}")
+  }
 }
 
 fn Family.take_a_step(edit self) {
   if @model.people.is_empty() { return @add_person() }
   if @model.chores.is_empty() { return @add_chore() }
-  match @dice.below(15) {
+  match @dice.below(19) {
     0 => @add_person()
     1 => @rename()
     2 => @toggle_a_day()
@@ -224,6 +253,8 @@ fn Family.take_a_step(edit self) {
     10 => @remove_job()
     11 => @trade()
     12 => @back_out()
+    13 | 14 | 15 => @add_trip()
+    16 => @remove_trip()
     else => @carry_right()
   }
 }

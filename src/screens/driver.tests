@@ -3,6 +3,7 @@ import tasks
 import time { Date }
 import extra/term_ui as ui
 import extra/tui
+import ../fixtures { march_date, named }
 import ../household { Household }
 import ./app { App }
 
@@ -13,16 +14,17 @@ pub const left = "\x1b[D"
 pub const clear_field = "\x15"
 pub const escape = "\x1b"
 
-const today = Date { year: 2027, month: 1, day: 8 }
+// This adds a week's trip from the Driver's today, for the person whose lane it's typed in.
+pub const go_away = "oa1 March 2027\r1\r8 March 2027\r1\r"
 
-pub type Driver { pub state: App, session: ui.Session }
+pub type Driver { pub state: App, pub today: Date, session: ui.Session }
 
 pub fn Driver.new(take house: Household, size: (Int, Int) = (80, 24)) -> Driver {
-  Driver { state: App(house), session: ui.Session.new(size) }
+  Driver { state: App(house), today: march_date(1), session: ui.Session.new(size) }
 }
 
 fn Driver.render(edit self) -> tui.Frame {
-  @session.render((edit provider) => with ui.View = edit provider { @state.show(today) })
+  @session.render((edit provider) => with ui.View = edit provider { @state.show(@today) })
 }
 
 // Types the keys, and returns what's then on the screen. An Escape here is a key of its own, as if
@@ -31,6 +33,13 @@ pub fn Driver.press(edit self, keys: Str) -> Text {
   @session.send_keys(keys, uses_alt: false)
   @render().text()
 }
+
+// The same, as one line, with single spaces and no borders.
+pub fn Driver.read(edit self, keys: Str) -> Text {
+  @press(keys).replace("│", " ").words().list().join(" ")
+}
+
+pub fn Driver.go_to_lane(edit self, name: Str) { @state.board.select_lane(named(@house(), name)) }
 
 // Returns what's on the screen with its colors and styles, which could give something away too.
 pub fn Driver.styled_screen(edit self) -> List<List<tui.Run>> { @render().runs() }

@@ -2,7 +2,7 @@
 import extra/term_ui as ui
 import ./styles
 
-const keys: [(Str, Str); 12] = [
+const keys: [(Str, Str); 13] = [
   ("arrows", "go from lane to lane, and from job to job"),
   ("space", "pick a chore up, and put it down in another lane"),
   ("c", "add a chore"),
@@ -10,6 +10,7 @@ const keys: [(Str, Str); 12] = [
   ("e  x", "edit or remove the selected job"),
   ("a", "add a person"),
   ("h", "give the hours when this lane's person is home"),
+  ("o", "list, add or remove this lane's person's trips"),
   ("r", "rate the jobs in private, as this lane's person"),
   ("n  X", "rename or remove this lane's person"),
   ("t", "find trades that leave nobody worse off"),

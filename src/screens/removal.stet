@@ -1,9 +1,9 @@
-// Asks before a job or a person is removed, since their ratings go with them.
+// Asks before a job, a person or a trip is removed, since there's no undo.
 import extra/term_ui as ui
 import ../people { PersonId }
 import ./board { Board, Card }
 
-pub type Removal = job(Card) | person(PersonId)
+pub type Removal = job(Card) | person(PersonId) | trip(PersonId, Size)
 
 // Returns true when the question has been answered.
 pub fn Removal.show(self, edit state: Board) -> Bool {
@@ -25,6 +25,8 @@ pub fn Removal.show(self, edit state: Board) -> Bool {
 fn Removal.question(self, state: Board) -> Text {
   match self {
     :person(id) => "Remove {state.lane_name(id)} and their ratings? Their chores become unclaimed."
+    :trip(id, at) =>
+      "Remove {state.lane_name(id)}'s trip {state.house.person(id).trips[at].describe()}?"
     :job(card) => {
       jobs = state.house.chore(card.chore).jobs
       nested = if card.job == 0 and jobs.size > 1 { " and all that's under it" } else { "" }
@@ -38,6 +40,10 @@ fn Removal.carry_out(self, edit state: Board) {
     :person(id) => {
       state.house.remove_person(id)
       state.select_lane(none)
+    }
+    :trip(id, at) => {
+      state.house.remove_trip(id, at)
+      state.notice = "Removed {state.lane_name(id)}'s trip."
     }
     :job(card) if card.job == 0 => {
       state.house.remove_chore(card.chore)

@@ -5,7 +5,7 @@ import ../fixtures { pin_of, random_house }
 import ../household { Household }
 import ../people { PersonId }
 import ./board { Card, cards }
-import ./driver { Driver, down, escape, right }
+import ./driver { Driver, down, escape, go_away, right }
 
 fn rating_of(house: Household, person: PersonId, card: Card) -> Int? {
   house.chore(card.chore).jobs[card.job].rating_by(person)
@@ -76,7 +76,7 @@ test "no lane, job or dialog shows anyone else's ratings" {
     }
 
     // The viewer's PIN opens only their own ratings. In any other lane it's a wrong one.
-    twins.expect_alike_after_each(["h", "\r", "n", "\r", "X", escape])
+    twins.expect_alike_after_each(["h", "\r", "n", "\r", "X", escape, "o", "a", escape])
     twins.expect_alike_after_each(["r", "{twins.viewer_pin}\r", escape, right])
   }
 
@@ -87,8 +87,8 @@ test "no lane, job or dialog shows anyone else's ratings" {
 const gestures: List<Text> = [
   "\x1b[A", "\x1b[B", "\x1b[C", "\x1b[D", "\x1b[C\x1b[C\x1b[C", "\x1b", "\r", " ", "?", "w", "e",
   "h", "n", "x", "X", "r", "p", "s", "c", "a", "d", "y", "3", "r1000\r", "r\x12",
-  "r\x129999\r9999\r", "aLina\r", "pMenu\rwed\r2\r5\r",
-]
+  "r\x129999\r9999\r", "aLina\r", "pMenu\rwed\r2\r5\r", "o",
+] + [go_away]
 
 type PeopleCount = Int where 2 <= it <= 12
 
