@@ -1,5 +1,6 @@
 // A chore is a job together with the planning and shopping that belong to it.
 import bytes { Bytes }
+import ./dates { DayNumber }
 import ./names { Name }
 import ./people { PersonId }
 import ./week { HomeHours, Hour, Schedule }
@@ -57,6 +58,9 @@ pub spec fn burden(job: Job, person: PersonId) -> Int {
 
 // The first job is the chore itself, and the rest are nested under it.
 pub data Chore { jobs: List<Job> } where jobs.size >= 1
+
+// One job on the date when it starts. `job` is its position in its chore.
+pub data Turn { chore: ChoreId, job: Size, day: DayNumber }
 
 pub fn Chore.title(self) -> Str { @jobs[0].title }
 

@@ -19,6 +19,10 @@ pub fn job_span(schedule: Schedule, day: DayNumber) -> Span {
   Span { from, until: from + schedule.minutes }
 }
 
+pub fn week_span(monday: DayNumber) -> Span {
+  Span { from: monday * minutes_in_day, until: (monday + 7) * minutes_in_day }
+}
+
 pub fn day_and_month(date: Date) -> Text { "{date.day} {time.month_names[date.month - 1]}" }
 
 test "a day's name agrees with the calendar" (date: Date) {

@@ -9,6 +9,7 @@ import ./pins { Pin }
 import ./sample
 import ./trips { Trip, dated_hour }
 import ./week { Day, HomeHours, Schedule }
+import ./week_list
 
 // Returns the hours of someone who is always home, apart from these hours of the week.
 pub fn home_except(away: [Int]) -> HomeHours {
@@ -43,6 +44,18 @@ pub fn sample_without(name: Str) -> Household {
   var house = sample.family()
   house.add_trip(named(house, name), wedding())
   house
+}
+
+// Returns the lines of a week's list that have this text in them, each after its day's short name.
+pub fn listed(house: Household, monday: Int, text: Str) -> List<Text> {
+  var found = List<Text>(), day = ""
+  list = week_list.text(house, march_date(monday))
+  for line in list.lines() {
+    if not line.starts_with(" ") { day = line.first_bytes(3) }
+    if line.contains(text) { found.push("{day} {line.trim().trim_prefix("[ ] ")}") }
+  }
+
+  found
 }
 
 pub fn monday_job(kind: Kind, title: Str, hour: Int, minutes: Int = 60) -> Job {

@@ -1,8 +1,9 @@
 // The family, its chores, and who owns each. This module knows nothing of screens or files.
 import bytes { Bytes }
-import ./chores { Chore, ChoreId, Job, Rating, chore_burden, fits, is_same_but_for_ratings }
+import ./chores { Chore, ChoreId, Job, Rating, Turn, chore_burden, fits, is_same_but_for_ratings }
+import ./dates
 import ./names { Name }
-import ./people { Person, PersonId }
+import ./people { Person, PersonId, is_in_throughout }
 import ./pins { Pin }
 import ./trips { Trip }
 import ./week { HomeHours, Hour }
@@ -94,6 +95,41 @@ pub fn Household.clash(self, id: ChoreId, job: Size) -> read Job? {
   }
 
   none
+}
+
+pub spec fn is_turn(all_chores: Map<ChoreId, Chore>, turn: Turn) -> Bool {
+  all_chores.get(turn.chore) is some(chore)
+    and chore.jobs.get(turn.job) is some(job)
+    and job.schedule.days.has(dates.weekday(turn.day))
+}
+
+pub spec fn is_in_for(house: Household, id: PersonId, turn: Turn) -> Bool {
+  house.people.get(id) is some(person)
+    and house.chores.get(turn.chore) is some(chore)
+    and chore.jobs.get(turn.job) is some(job)
+    and is_in_throughout(person, job.schedule, turn.day)
+}
+
+pub fn Household.job(self, turn: Turn) -> read Job { @chore(turn.chore).jobs[turn.job] }
+
+pub fn Household.is_in(self, id: PersonId, turn: Turn) -> Bool {
+  claim result == is_in_for(self, id, turn)
+
+  @person(id).is_in(@job(turn).schedule, turn.day)
+}
+
+// Who a turn falls to.
+pub type Duty = owner(PersonId) | needs_cover | unclaimed
+
+pub fn Household.duty(self, turn: Turn) -> Duty {
+  claim match result {
+    :owner(id) => @owners.get(turn.chore) == id and is_in_for(self, id, turn)
+    :needs_cover => @owners.get(turn.chore) is some(id) and not is_in_for(self, id, turn)
+    :unclaimed => not @owners.has(turn.chore)
+  }
+
+  owner = @owners.get(turn.chore) else return :unclaimed
+  if @is_in(owner, turn) { :owner(owner) } else { :needs_cover }
 }
 
 // Each change below says what it does, and uses these to say what it leaves alone.

@@ -56,7 +56,7 @@ pub fn App.show(edit self, today: Date) {
     )
   })
 
-  board_view.show(@board)
+  board_view.show(@board, today)
   if @board.notice.is_empty() {
     ui.label(board_view.detail(@board))
   } else {

@@ -1,8 +1,10 @@
 // Draws the loads and the lanes.
+import time { Date }
 import extra/term_ui as ui
 import extra/tui { Style }
 import ../household { Household, Lane }
 import ../people { PersonId }
+import ../rota
 import ../schedule_text
 import ../week
 import ./board { Board, Card, cards }
@@ -13,10 +15,10 @@ const min_name_width = 9
 const bar_width = 17  // for a load's number and its bar
 const card_height = 2
 
-pub fn show(state: Board) {
+pub fn show(state: Board, today: Date) {
   ui.with_size((columns, rows) => {
     loads(state.house, columns, rows / 3)
-    lanes(state, max(columns / min_lane_width - 1, 1))
+    lanes(state, today, max(columns / min_lane_width - 1, 1))
   })
 }
 
@@ -61,11 +63,12 @@ fn load_bar(house: Household, person: PersonId, name_columns: Size, heaviest: In
 }
 
 // The unclaimed lane is always in view. The people's lanes are shown a page at a time.
-fn lanes(state: Board, per_page: Size) {
+fn lanes(state: Board, today: Date, per_page: Size) {
   all = state.house.lanes()
   first = 1 + max(state.lane - 1, 0) / per_page * per_page
   end = min(first + per_page, all.size)
   ui.row(gap: 2, padding: (1, 0), style: styles.muted, () => {
+    cover_count(state.house, today)
     ui.spacer()
     if first > 1 { ui.label("◀ {first - 1} more") }
     if end < all.size { ui.label("{all.size - end} more ▶") }
@@ -77,6 +80,18 @@ fn lanes(state: Board, per_page: Size) {
     if first > 1 {
       for _ in end..first + per_page { ui.spacer() }
     }
+  })
+}
+
+fn cover_count(house: Household, today: Date) {
+  monday = today.monday().day_number()
+  this_week = rota.count_needing_cover(house, monday)
+  next_week = rota.count_needing_cover(house, monday + 7)
+  if this_week + next_week == 0 { return }
+  turns = (this_week + next_week).with_noun("turn needs", "turns need")
+  ui.label("{turns} cover: {this_week} this week, {next_week} next", style: Style {
+    ..styles.warning,
+    dim: false,
   })
 }
 

@@ -1,4 +1,6 @@
-import ../fixtures { is_double_booked, monday_chore, random_house, rated_house }
+import ../fixtures {
+  is_double_booked, march_date, monday_chore, random_house, rated_house, sample_without,
+}
 import ../sample
 import ./driver { Driver, down, left, right, up }
 
@@ -110,4 +112,13 @@ test "every chore in a long lane can be reached" {
 test "a screen of any size can be drawn" (columns: u8, rows: u8) {
   _ = Driver(rated_house([[2, 0], [1, 1]], [0, 0]), (Int(columns), Int(rows)))
     .press("{right}{down}")
+}
+
+test "the board counts the turns that need cover this week and next" {
+  var user = Driver(sample_without("Lakshmi"))
+  expect user.press("").contains("5 turns need cover: 0 this week, 5 next")
+  user.today = march_date(each(8, 14))
+  expect user.press("").contains("5 turns need cover: 5 this week, 0 next")
+  user.today = each(march_date(15), Date { year: 2027, month: 2, day: 28 })
+  expect not user.press("").contains("cover")
 }
