@@ -57,7 +57,9 @@ pub fn App.show(edit self, today: Date) {
   })
 
   board_view.show(@board, today)
-  if @board.notice.is_empty() {
+  if @board.carrying_warning(today) is some(warning) {
+    ui.text(warning, style: styles.warning)
+  } else if @board.notice.is_empty() {
     ui.label(board_view.detail(@board))
   } else {
     ui.text(@board.notice, style: styles.warning)
@@ -67,7 +69,7 @@ pub fn App.show(edit self, today: Date) {
   if ui.is_pressed(:right) { @board.move_right(1) }
   if @board.carried is none { @board_keys(today) } else { @carrying_keys() }
   if @dialog is none { ui.key_help() } else { ui.label("") }
-  @show_dialog()
+  @show_dialog(today)
 }
 
 // Call this after `show`. A dialog may fill the screen, so the message then goes on top of it.
@@ -76,7 +78,7 @@ pub fn App.show_problem(self, message: Str) {
   ui.overlay(:bottom_left, width: :fill, () => ui.text(message, style: styles.problem))
 }
 
-fn App.show_dialog(edit self) {
+fn App.show_dialog(edit self, today: Date) {
   edit open = @dialog else return
   is_done = match edit open {
     :job(form) => form.show(edit @board)
@@ -89,7 +91,7 @@ fn App.show_dialog(edit self) {
     :trip(form) => form.show(edit @board)
     :removal(question) => question.show(edit @board)
     :ratings(screen) => screen.show(edit @board.house)
-    :offers(screen) => screen.show(edit @board)
+    :offers(screen) => screen.show(edit @board, today)
     :week(sheet) => sheet.show(@board.house, edit @week_to_save)
     :help => help.show()
   }

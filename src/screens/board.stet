@@ -1,9 +1,11 @@
 // The household, and where the family is looking in it. board_view.stet draws this.
+import time { Date }
 import unicode
 import ../chores { Chore, ChoreId, fits }
 import ../household { Household, Lane }
 import ../people { PersonId }
 import ../schedule_text
+import ../trips
 import ../week { Hour }
 
 // One job in a lane. `job` is its position in its chore.
@@ -22,6 +24,15 @@ pub fn chore_name(house: Household, id: ChoreId) -> Text {
   }
 
   "{chore.title()} ({schedule_text.start_text(chore.jobs[0].schedule)})"
+}
+
+// Says how many of a chore's turns its taker's trips would make them miss, if there are any.
+pub fn missed_turns(house: Household, id: ChoreId, taker: PersonId, today: Date) -> Text? {
+  person = house.person(taker)
+  count = house.chore(id).jobs
+    .sum(job => trips.count_touched(person.trips, job.schedule, today.day_number()))
+  if count == 0 { return none }
+  "{person.name} would miss {count.with_noun("turn", "turns")} of {chore_name(house, id)}, from today on."
 }
 
 pub data Board {
@@ -68,6 +79,13 @@ pub fn Board.move_right(edit self, step: Int) {
 // Returns an hour that keeps the carried chore out of this lane, if there is one.
 pub fn Board.hour_away(self, owner: PersonId?) -> Hour? {
   @house.chore(try @carried).first_hour_away(@house.person(try owner).home)
+}
+
+// Says what this lane's person would miss of the carried chore, if they were to take it.
+pub fn Board.carrying_warning(self, today: Date) -> Text? {
+  id = try @carried
+  taker = try @current_lane().owner
+  if @house.owners.get(id) == taker { none } else { missed_turns(@house, id, taker, today) }
 }
 
 pub fn Board.select_lane(edit self, owner: PersonId?) {

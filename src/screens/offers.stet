@@ -1,12 +1,13 @@
 // The suggested trades. This says whose load would be lighter, but not by how much, since that
 // would give away how they rate the chores.
+import time { Date }
 import extra/term_ui as ui
 import extra/tui { Style }
 import ../household { Household }
 import ../people { PersonId }
 import ../search
 import ../trades { Trade }
-import ./board { Board, chore_name }
+import ./board { Board, chore_name, missed_turns }
 import ./styles
 
 // The column of names grows to fit them, up to this width. A longer one wraps.
@@ -17,14 +18,15 @@ pub type Offers { suggested: List<Trade>, selected: Size = 0 }
 pub fn Offers.new(house: Household) -> Offers { Offers { suggested: search.suggest(house) } }
 
 // Returns true when the screen is finished with.
-pub fn Offers.show(edit self, edit state: Board) -> Bool {
+pub fn Offers.show(edit self, edit state: Board, today: Date) -> Bool {
   var is_done = false
   ui.dialog("trades", "Trades that leave nobody worse off", width: :fill, height: :fill, () => {
     if @suggested.is_empty() {
       ui.text("No trade of two or three chores would help anyone without costing someone else.")
       ui.spacer()
     } else {
-      @selected = ui.list("trades", @suggested.size, @selected, at => @show_offer(at, state.house))
+      @selected =
+        ui.list("trades", @suggested.size, @selected, at => @show_offer(at, state.house, today))
       if ui.is_pressed(:enter, help: "we agree, so make this trade") {
         make_trade(@suggested[@selected], edit state)
         is_done = true
@@ -52,7 +54,7 @@ fn make_trade(trade: Trade, edit state: Board) {
   state.notice = "Traded: {moves.join(", ")}."
 }
 
-fn Offers.show_offer(self, at: Size, house: Household) {
+fn Offers.show_offer(self, at: Size, house: Household, today: Date) {
   trade = @suggested[at]
   after = outcome(trade, house)
   traders = trade.traders()
@@ -77,6 +79,10 @@ fn Offers.show_offer(self, at: Size, house: Household) {
     for job, taken in house.chore(handover.chore).jobs {
       other = after.clash(handover.chore, job) else continue
       ui.text("  ! {name}'s {taken.label()} would overlap {other.label()}.", style: styles.warning)
+    }
+
+    if missed_turns(house, handover.chore, handover.to, today) is some(warning) {
+      ui.text("  {warning}", style: styles.warning)
     }
   }
 

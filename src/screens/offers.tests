@@ -1,6 +1,8 @@
 import extra/tui
 import ../schedule_text
-import ../fixtures { is_double_booked, monday_chore, random_house, rated_house }
+import ../fixtures {
+  is_double_booked, march_date, monday_chore, named, random_house, rated_house, trip,
+}
 import ./driver { Driver, escape }
 
 test "a trade says who gains, and is made only at Enter" {
@@ -57,7 +59,9 @@ test "no shared screen tells how much someone would gain" {
 fn offer_screen(trade: Trade, house: Household) -> tui.Frame {
   var session = ui.Session.new((200, 20)), offers = Offers { suggested: [trade] }
   var state = Board { house }
-  session.render((edit provider) => with ui.View = edit provider { _ = offers.show(edit state) })
+  session.render((edit provider) => with ui.View = edit provider {
+    _ = offers.show(edit state, march_date(1))
+  })
 }
 
 // Changes every rating that it can, while the trade still lightens the same people's loads.
@@ -140,4 +144,16 @@ test "who gives up which chore can be read from a trade, however alike the names
       expect lines.any(line => line.cut_text("takes").0.contains(time) and line.contains(giver))
     }
   }
+}
+
+test "a trade says how many turns each taker would miss, from today on" {
+  var house = rated_house([[5, 1], [1, 5]], [0, 1])
+  house.add_trip(named(house, "Padma"), trip(1, 0, 22, 1))
+  var user = Driver(house)
+  screen = user.press("t")
+  expect screen.contains("Padma would miss 4 turns of Dishes") and screen.count("would miss") == 1
+  user.today = march_date(22)
+  expect user.press("").contains("Padma would miss 1 turn of Dishes")
+  user.today = march_date(23)
+  expect not user.press("").contains("would miss")
 }
