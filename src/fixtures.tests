@@ -1,7 +1,7 @@
 // People and chores for the tests of several modules.
 import random
 import time { Date }
-import ./chores { Chore, ChoreId, Job, Kind }
+import ./chores { Chore, ChoreId, Job, Kind, Turn }
 import ./dates { DayNumber }
 import ./household { Household }
 import ./people { Person, PersonId }
@@ -37,6 +37,16 @@ pub fn wedding() -> Trip { trip(12, 19, 14, 18) }
 
 pub fn named(house: Household, name: Str) -> PersonId {
   house.people.keys().first_where(id => house.person(id).name == name) else panic("no such person")
+}
+
+// Returns the turn of the job that has this title, on a day of March 2027.
+pub fn turn_of(house: Household, title: Str, day: Int) -> Turn {
+  for id, chore in house.chores {
+    job = chore.jobs.find_where(each => each.title == title) else continue
+    return Turn { chore: id, job, day: march(day) }
+  }
+
+  panic("no such job")
 }
 
 // Returns the sample, in which one person has gone to the wedding.

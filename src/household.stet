@@ -1,7 +1,8 @@
-// The family, its chores, and who owns each. This module knows nothing of screens or files.
+// The family, its chores, who owns each, and who stands in on a date. This module knows nothing of
+// screens or files.
 import bytes { Bytes }
 import ./chores { Chore, ChoreId, Job, Rating, Turn, chore_burden, fits, is_same_but_for_ratings }
-import ./dates
+import ./dates { Span }
 import ./names { Name }
 import ./people { Person, PersonId, is_in_throughout }
 import ./pins { Pin }
@@ -14,6 +15,7 @@ pub type Household {
   // A chore that isn't listed here is unclaimed.
   pub readonly owners: Map<ChoreId, PersonId> = Map(),
   next_id: Int = 0,
+  pub readonly covers: Map<Turn, PersonId> = Map(),
 }
   // A chore's owner lives here, and is home for every minute of it and of what's nested under it.
   claim every id, owner in @owners {
@@ -21,6 +23,9 @@ pub type Household {
       and @people.get(owner) is some(person)
       and fits(chore, person.home)
   }
+
+  // A cover is of a turn that exists, by someone who is in for it and doesn't own it.
+  claim every turn, coverer in @covers { may_cover(@people, @chores, @owners, turn, coverer) }
 
   // No id is used twice.
   claim every id, _ in @people { Int(id) < @next_id }
@@ -112,6 +117,8 @@ pub spec fn is_in_for(house: Household, id: PersonId, turn: Turn) -> Bool {
 
 pub fn Household.job(self, turn: Turn) -> read Job { @chore(turn.chore).jobs[turn.job] }
 
+pub fn Household.span(self, turn: Turn) -> Span { dates.job_span(@job(turn).schedule, turn.day) }
+
 pub fn Household.is_in(self, id: PersonId, turn: Turn) -> Bool {
   claim result == is_in_for(self, id, turn)
 
@@ -119,17 +126,35 @@ pub fn Household.is_in(self, id: PersonId, turn: Turn) -> Bool {
 }
 
 // Who a turn falls to.
-pub type Duty = owner(PersonId) | needs_cover | unclaimed
+pub type Duty = owner(PersonId) | cover(PersonId) | needs_cover | unclaimed
 
 pub fn Household.duty(self, turn: Turn) -> Duty {
+  claim (result is :cover(_)) == @covers.has(turn)
   claim match result {
+    :cover(id) => @covers.get(turn) == id and is_in_for(self, id, turn)
     :owner(id) => @owners.get(turn.chore) == id and is_in_for(self, id, turn)
     :needs_cover => @owners.get(turn.chore) is some(id) and not is_in_for(self, id, turn)
     :unclaimed => not @owners.has(turn.chore)
   }
 
+  if @covers.get(turn) is some(coverer) { return :cover(coverer) }
   owner = @owners.get(turn.chore) else return :unclaimed
   if @is_in(owner, turn) { :owner(owner) } else { :needs_cover }
+}
+
+// This takes the household's parts, since it's asked partway through a change.
+fn may_cover(
+  members: Map<PersonId, Person>,
+  all_chores: Map<ChoreId, Chore>,
+  owners: Map<ChoreId, PersonId>,
+  turn: Turn,
+  coverer: PersonId,
+) -> Bool {
+  person = members.get(coverer) else return false
+  job = all_chores.get(turn.chore)?.jobs.get(turn.job) else return false
+  owners.get(turn.chore) != coverer
+    and job.schedule.days.has(dates.weekday(turn.day))
+    and person.is_in(job.schedule, turn.day)
 }
 
 // Each change below says what it does, and uses these to say what it leaves alone.
@@ -148,6 +173,26 @@ spec fn keeps_other_chores(before: Household, after: Household, id: ChoreId) -> 
 spec fn keeps_other_owners(before: Household, after: Household, id: ChoreId) -> Bool {
   every other: ChoreId {
     other == id or after.owners.get(other) == before.owners.get(other)
+  }
+}
+
+spec fn keeps_other_covers(before: Household, after: Household, turn: Turn) -> Bool {
+  every other: Turn {
+    other == turn or after.covers.get(other) == before.covers.get(other)
+  }
+}
+
+// No cover begins. One ends just if its turn is gone, or its coverer is gone, out or now the owner.
+pub spec fn ends_just_lapsed_covers(before: Household, after: Household) -> Bool {
+  every turn: Turn {
+    if before.covers.get(turn) is some(coverer)
+        and is_turn(after.chores, turn)
+        and is_in_for(after, coverer, turn)
+        and after.owners.get(turn.chore) != coverer {
+      after.covers.get(turn) == coverer
+    } else {
+      not after.covers.has(turn)
+    }
   }
 }
 
@@ -173,14 +218,17 @@ pub fn Household.give(edit self, id: ChoreId, to: PersonId) {
   claim if succeeds { @owners.get(id) == to } else { identical(self, old self) }
   claim keeps_other_owners(old self, self, id)
   claim identical(@chores, old @chores) and identical(@people, old @people)
+  claim ends_just_lapsed_covers(old self, self)
 
   if @chore(id).first_hour_away(@person(to).home) is some(hour) { fail Away { hour } }
+  @covers.retain((turn, coverer) => turn.chore != id or coverer != to)
   @owners[id] = to
 }
 
 pub fn Household.unclaim(edit self, id: ChoreId) {
   claim not @owners.has(id) and keeps_other_owners(old self, self, id)
   claim identical(@chores, old @chores) and identical(@people, old @people)
+  claim identical(@covers, old @covers)
 
   _ = @owners.swap_remove(id)
 }
@@ -189,6 +237,7 @@ pub fn Household.add_person(edit self, take person: Person) -> PersonId {
   claim not (old @people).has(result) and @people.get(result) == old person
   claim keeps_other_people(old self, self, result)
   claim identical(@chores, old @chores) and identical(@owners, old @owners)
+  claim identical(@covers, old @covers)
 
   id = PersonId(@next_id)
   @next_id += 1
@@ -202,6 +251,7 @@ pub fn Household.rename(edit self, id: PersonId, take name: Name) {
   claim @people.get(id) == Person { ..old @people[id], name }
   claim keeps_other_people(old self, self, id)
   claim identical(@chores, old @chores) and identical(@owners, old @owners)
+  claim identical(@covers, old @covers)
 
   @people[id].name = name
 }
@@ -211,7 +261,7 @@ pub fn Household.set_hours(edit self, id: PersonId, home: HomeHours) {
 
   claim @people.get(id) == Person { ..old @people[id], home }
   claim keeps_other_people(old self, self, id)
-  claim identical(@chores, old @chores)
+  claim identical(@chores, old @chores) and ends_just_lapsed_covers(old self, self)
 
   // Just the chores that the person is no longer home for become unclaimed.
   claim every chore_id, chore in @chores {
@@ -224,6 +274,7 @@ pub fn Household.set_hours(edit self, id: PersonId, home: HomeHours) {
 
   @owners.retain((chore, owner) => owner != id or @chores[chore].first_hour_away(home) is none)
   @people[id].home = home
+  @covers.retain((turn, coverer) => may_cover(@people, @chores, @owners, turn, coverer))
 }
 
 pub fn Household.add_trip(edit self, id: PersonId, trip: Trip) {
@@ -232,8 +283,10 @@ pub fn Household.add_trip(edit self, id: PersonId, trip: Trip) {
   claim @people.get(id) == Person { ..old @people[id], trips: old @people[id].trips + [trip] }
   claim keeps_other_people(old self, self, id)
   claim identical(@chores, old @chores) and identical(@owners, old @owners)
+  claim ends_just_lapsed_covers(old self, self)
 
   @people[id].trips.push(trip)
+  @covers.retain((turn, coverer) => may_cover(@people, @chores, @owners, turn, coverer))
 }
 
 pub fn Household.remove_trip(edit self, id: PersonId, at: Size) {
@@ -247,12 +300,60 @@ pub fn Household.remove_trip(edit self, id: PersonId, at: Size) {
   claim keeps_other_people(old self, self, id)
   claim identical(@chores, old @chores) and identical(@owners, old @owners)
 
-  _ = @people[id].trips.remove(at)
+  // The person gets back their own turns that the trip made them miss, if they're now in. No other
+  // cover ends.
+  claim every turn, _ in @covers { (old @covers).has(turn) }
+  claim every turn, coverer in old @covers {
+    if @owners.get(turn.chore) == id
+        and (old @people)[id].trips[at].touches(@span(turn))
+        and is_in_for(self, id, turn) {
+      not @covers.has(turn)
+    } else {
+      @covers.get(turn) == coverer
+    }
+  }
+
+  trip = @people[id].trips.remove(at)
+  @covers.retain((turn, _) => {
+    schedule = @chores[turn.chore].jobs[turn.job].schedule
+    was_missed = @owners.get(turn.chore) == id and trip.touches(dates.job_span(schedule, turn.day))
+    not (was_missed and @people[id].is_in(schedule, turn.day))
+  })
+}
+
+pub data NotIn {}
+
+// Has this person do the turn. If they own it, that just clears its cover.
+pub fn Household.cover(edit self, turn: Turn, id: PersonId) {
+  require @people.has(id), @job(turn).schedule.days.has(dates.weekday(turn.day))
+
+  claim succeeds == is_in_for(old self, id, turn)
+  claim if fails {
+    identical(self, old self)
+  } else if @owners.get(turn.chore) == id {
+    not @covers.has(turn)
+  } else {
+    @covers.get(turn) == id
+  }
+
+  claim keeps_other_covers(old self, self, turn)
+  claim identical(self, Household { ..old self, covers: @covers })
+
+  if not @is_in(id, turn) { fail NotIn {} }
+  if @owners.get(turn.chore) == id { @clear_cover(turn) } else { @covers[turn] = id }
+}
+
+pub fn Household.clear_cover(edit self, turn: Turn) {
+  claim not @covers.has(turn) and keeps_other_covers(old self, self, turn)
+  claim identical(self, Household { ..old self, covers: @covers })
+
+  _ = @covers.swap_remove(turn)
 }
 
 pub fn Household.remove_person(edit self, id: PersonId) {
   claim not @people.has(id) and keeps_other_people(old self, self, id)
   claim has_no_ratings(self, id) and keeps_all_but_ratings(old self, self, id)
+  claim ends_just_lapsed_covers(old self, self)
 
   // The person's chores become unclaimed, and nobody else's do.
   claim every chore: ChoreId {
@@ -264,6 +365,7 @@ pub fn Household.remove_person(edit self, id: PersonId) {
   }
 
   @forget_ratings(id)
+  @covers.retain((_, coverer) => coverer != id)
   @owners.retain((_, owner) => owner != id)
   @people.retain((other, _) => other != id)
 }
@@ -274,6 +376,7 @@ pub fn Household.add_chore(edit self, take chore: Chore) -> ChoreId {
   claim identical(@chores.get(result), some(old chore))
     and keeps_other_chores(old self, self, result)
   claim identical(@people, old @people) and identical(@owners, old @owners)
+  claim identical(@covers, old @covers)
 
   id = ChoreId(@next_id)
   @next_id += 1
@@ -281,11 +384,14 @@ pub fn Household.add_chore(edit self, take chore: Chore) -> ChoreId {
   id
 }
 
+// Covers know a job by its position, so this can edit jobs or add them at the end. `remove_job`
+// takes one out.
 pub fn Household.update_chore(edit self, id: ChoreId, take chore: Chore) {
-  require @chores.has(id)
+  require @chores.get(id) is some(current) and current.jobs.size <= chore.jobs.size
 
   claim identical(@chores.get(id), some(old chore)) and keeps_other_chores(old self, self, id)
   claim keeps_other_owners(old self, self, id) and identical(@people, old @people)
+  claim ends_just_lapsed_covers(old self, self)
 
   // The chore keeps its owner if they're home for all of it, and is otherwise unclaimed.
   claim if (old @owners).get(id) is some(owner) and fits(old chore, old @people[owner].home) {
@@ -299,13 +405,46 @@ pub fn Household.update_chore(edit self, id: ChoreId, take chore: Chore) {
   }
 
   @chores[id] = chore
+  @covers.retain((turn, coverer) => may_cover(@people, @chores, @owners, turn, coverer))
+}
+
+// Removes some planning or shopping.
+pub fn Household.remove_job(edit self, id: ChoreId, at: Size) {
+  require @chores.get(id) is some(chore) and 1 <= at < chore.jobs.size
+
+  claim identical(@chores[id].jobs, (old @chores)[id].jobs[..at] + (old @chores)[id].jobs[at + 1..])
+  claim keeps_other_chores(old self, self, id)
+  claim identical(@people, old @people) and identical(@owners, old @owners)
+
+  // Just that job's covers end. Those of the jobs after it move up with them.
+  claim every turn: Turn {
+    if turn.chore != id or turn.job < at {
+      @covers.get(turn) == (old @covers).get(turn)
+    } else if turn.job > at {
+      @covers.get(Turn { ..turn, job: turn.job - 1 }) == (old @covers).get(turn)
+    }
+  }
+
+  var kept = Map<Turn, PersonId>()
+  for turn, coverer in @covers {
+    if turn.chore != id or turn.job < at {
+      kept[turn] = coverer
+    } else if turn.job > at {
+      kept[Turn { ..turn, job: turn.job - 1 }] = coverer
+    }
+  }
+
+  @covers = kept
+  _ = @chores[id].jobs.remove(at)
 }
 
 pub fn Household.remove_chore(edit self, id: ChoreId) {
   claim not @chores.has(id) and keeps_other_chores(old self, self, id)
   claim keeps_other_owners(old self, self, id) and identical(@people, old @people)
+  claim ends_just_lapsed_covers(old self, self)
 
   @unclaim(id)
+  @covers.retain((turn, _) => turn.chore != id)
   @chores.retain((other, _) => other != id)
 }
 
@@ -319,6 +458,7 @@ pub fn Household.rate(edit self, person: PersonId, id: ChoreId, job: Size, ratin
   }
 
   claim identical(@people, old @people) and identical(@owners, old @owners)
+  claim identical(@covers, old @covers)
 
   @chores[id].jobs[job].rate(person, rating)
 }
@@ -330,6 +470,7 @@ pub fn Household.set_pin(edit self, person: PersonId, take pin: Pin) {
   claim has_no_ratings(self, person) and keeps_all_but_ratings(old self, self, person)
   claim @people.get(person) == Person { ..old @people[person], pin }
   claim keeps_other_people(old self, self, person) and identical(@owners, old @owners)
+  claim identical(@covers, old @covers)
 
   @forget_ratings(person)
   @people[person].pin = pin

@@ -1,5 +1,5 @@
 import codec
-import ./fixtures { march_date, random_house, sample_without }
+import ./fixtures { march_date, named, random_house, sample_without, turn_of }
 import ./sample
 import ./week_list
 
@@ -20,11 +20,14 @@ const list_before_trips: [u8] = embed "golden/before_trips.txt"
 test "a household from before there were trips opens with none, and gives the same list" {
   house = decode(each(before_checksums, before_trips)) else panic("it's a valid file")
   expect house == sample.family() and house.people.all((_, person) => person.trips.is_empty())
+  expect house.covers.is_empty()
   expect week_list.text(house, march_date(8)).bytes == list_before_trips
 }
 
-test "a trip is saved" {
-  expect decode(encode(sample_without("Lakshmi"))) == sample_without("Lakshmi")
+test "trips and covers are saved" {
+  var house = sample_without("Lakshmi")
+  house.cover(turn_of(house, "Cook dinner", 12), named(house, "Ravi"))
+  expect decode(encode(house)) == house
 }
 
 test "a file that was saved with a checksum is still read" {

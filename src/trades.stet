@@ -62,6 +62,9 @@ pub fn Trade.outcome(self, house: Household) -> Household? {
       }
   }
 
+  // A cover stays with its turn, unless its coverer now owns the chore.
+  claim if result is some(after) { household.ends_just_lapsed_covers(house, after) }
+
   if not 2 <= @traders().size <= 3 { return none }
   var after = copy house
   for at, handover in @handovers {

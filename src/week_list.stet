@@ -16,6 +16,7 @@ fn heading(day: Day, monday: Date) -> Text {
 fn turn_line(house: Household, turn: Turn) -> Text {
   who: Text = match house.duty(turn) {
     :owner(id) => house.person(id).name
+    :cover(id) => "{house.person(id).name} (cover)"
     :needs_cover => "NEEDS COVER"
     :unclaimed => "UNCLAIMED"
   }

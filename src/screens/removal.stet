@@ -50,9 +50,8 @@ fn Removal.carry_out(self, edit state: Board) {
       state.move_down(0)
     }
     :job(card) => {
-      var chore = copy state.house.chore(card.chore)
-      _ = chore.jobs.remove(card.job)
-      state.update_chore(Card { ..card, job: card.job - 1 }, chore)
+      state.house.remove_job(card.chore, card.job)
+      state.select(Card { ..card, job: card.job - 1 })
     }
   }
 }
