@@ -142,6 +142,16 @@ pub fn Household.duty(self, turn: Turn) -> Duty {
   if @is_in(owner, turn) { :owner(owner) } else { :needs_cover }
 }
 
+// Returns who will really do the turn.
+pub fn Household.doer(self, turn: Turn) -> PersonId? {
+  claim if result is some(id) { is_in_for(self, id, turn) }
+
+  match @duty(turn) {
+    :owner(id) | :cover(id) => id
+    :needs_cover | :unclaimed => none
+  }
+}
+
 // This takes the household's parts, since it's asked partway through a change.
 fn may_cover(
   members: Map<PersonId, Person>,

@@ -1,7 +1,8 @@
 // The turns of a dated week, and who will really do them.
 import ./chores { Turn }
 import ./dates { DayNumber }
-import ./household { Household, is_turn }
+import ./household { Household, is_in_for, is_turn }
+import ./people { PersonId }
 
 // Returns the turns that start on this day, in order of time.
 pub fn turns_on(house: Household, day: DayNumber) -> List<Turn> {
@@ -36,4 +37,33 @@ pub fn turns_of_week(house: Household, monday: DayNumber) -> List<Turn> {
 
 pub fn count_needing_cover(house: Household, monday: DayNumber) -> Int {
   turns_of_week(house, monday).count(turn => house.duty(turn) is :needs_cover)
+}
+
+// Returns who will be doing any other turn during this one. No job takes over a day, so such a turn
+// starts on this day or one beside it, which may be in another week.
+fn busy_during(house: Household, turn: Turn) -> Set<PersonId> {
+  span = house.span(turn)
+  var busy = Set<PersonId>()
+  for day in turn.day - 1..=turn.day + 1 {
+    for other in turns_on(house, day) {
+      if other != turn and house.span(other).overlaps(span) and house.doer(other) is some(id) {
+        busy.add(id)
+      }
+    }
+  }
+
+  busy
+}
+
+// Someone who's in for a turn. They're busy if they have another that overlaps it.
+pub data Candidate { person: PersonId, is_busy: Bool }
+
+// Returns everyone who's in for the turn, in lane order.
+pub fn candidates(house: Household, turn: Turn) -> List<Candidate> {
+  claim result.map(each => each.person)
+    == house.people.keys().filter(id => is_in_for(house, id, turn))
+
+  busy = busy_during(house, turn)
+  members = house.people.keys().filter(id => house.is_in(id, turn))
+  members.map(person => Candidate { person, is_busy: busy.has(person) })
 }

@@ -13,6 +13,16 @@ fn heading(day: Day, monday: Date) -> Text {
   "{day.title} {day_and_month(date)}"
 }
 
+fn start_text(house: Household, turn: Turn) -> Text {
+  week.clock_text(house.job(turn).schedule.start)
+}
+
+fn job_text(house: Household, turn: Turn) -> Text {
+  job = house.job(turn)
+  parent = if job.kind is :doing { "" } else { ", for {house.chore(turn.chore).title()}" }
+  "{job.label()}{parent} ({job.schedule.minutes} min)"
+}
+
 fn turn_line(house: Household, turn: Turn) -> Text {
   who: Text = match house.duty(turn) {
     :owner(id) => house.person(id).name
@@ -21,43 +31,63 @@ fn turn_line(house: Household, turn: Turn) -> Text {
     :unclaimed => "UNCLAIMED"
   }
 
-  job = house.job(turn)
-  parent = if job.kind is :doing { "" } else { ", for {house.chore(turn.chore).title()}" }
-  start = week.clock_text(job.schedule.start)
-  "[ ] {start}  {who} - {job.label()}{parent} ({job.schedule.minutes} min)"
+  "[ ] {start_text(house, turn)}  {who} - {job_text(house, turn)}"
+}
+
+// Names a turn away from its place in the list.
+pub fn turn_name(house: Household, turn: Turn) -> Text {
+  "{dates.weekday(turn.day).short} {start_text(house, turn)}  {job_text(house, turn)}"
 }
 
 // Returns a line for each trip that touches the week, in order of leaving.
 fn trip_lines(house: Household, monday: Date) -> List<Text> {
   span = dates.week_span(monday.day_number())
-  var lines = List<(Int, Text)>()
+  var found = List<(Int, Text)>()
   for _, person in house.people {
     for trip in person.trips {
       if trip.touches(span) {
-        lines.push((trip.from, "{person.name} is away {trip.describe()}"))
+        found.push((trip.from, "{person.name} is away {trip.describe()}"))
       }
     }
   }
 
-  lines.sorted_by(((from, _)) => from).map(((_, line)) => line)
+  found.sorted_by(((from, _)) => from).map(((_, line)) => line)
+}
+
+pub fn title(monday: Date) -> Text {
+  "Chores for the week of {day_and_month(monday)} {monday.year}"
+}
+
+pub data Line { text: Text, turn: Turn? = none }
+
+// Returns the lines below the title.
+pub fn lines(house: Household, monday: Date) -> List<Line> {
+  var list = List<Line>()
+  away = trip_lines(house, monday)
+  if not away.is_empty() { start_section(edit list, "Trips") }
+  for line in away { list.push(Line { text: "  {line}" }) }
+
+  unclaimed = house.chores_of(none)
+  if not unclaimed.is_empty() { start_section(edit list, "Still unclaimed") }
+  for id in unclaimed { list.push(Line { text: "  {house.chore(id).title()}" }) }
+
+  for day in Day.all {
+    start_section(edit list, heading(day, monday))
+    turns = rota.turns_on(house, monday.day_number() + Int(day))
+    if turns.is_empty() { list.push(Line { text: "  Nothing to do" }) }
+    for turn in turns { list.push(Line { text: "  {turn_line(house, turn)}", turn }) }
+  }
+
+  list
+}
+
+fn start_section(edit list: List<Line>, name: Str) {
+  list.push(Line { text: "" })
+  list.push(Line { text: name })
 }
 
 pub fn text(house: Household, monday: Date) -> Text {
-  var list = "Chores for the week of {day_and_month(monday)} {monday.year}\n"
-  away = trip_lines(house, monday)
-  if not away.is_empty() { list.add("\nTrips\n") }
-  for line in away { list.add("  {line}\n") }
-
-  unclaimed = house.chores_of(none)
-  if not unclaimed.is_empty() { list.add("\nStill unclaimed\n") }
-  for id in unclaimed { list.add("  {house.chore(id).title()}\n") }
-
-  for day in Day.all {
-    list.add("\n{heading(day, monday)}\n")
-    turns = rota.turns_on(house, monday.day_number() + Int(day))
-    if turns.is_empty() { list.add("  Nothing to do\n") }
-    for turn in turns { list.add("  {turn_line(house, turn)}\n") }
-  }
-
+  var list = "{title(monday)}\n"
+  for line in lines(house, monday) { list.add("{line.text}\n") }
   list
 }

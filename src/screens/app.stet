@@ -65,11 +65,15 @@ pub fn App.show(edit self, today: Date) {
     ui.text(@board.notice, style: styles.warning)
   }
 
+  covers_before = @board.house.covers.size
   if ui.is_pressed(:left) { @board.move_right(-1) }
   if ui.is_pressed(:right) { @board.move_right(1) }
   if @board.carried is none { @board_keys(today) } else { @carrying_keys() }
   if @dialog is none { ui.key_help() } else { ui.label("") }
   @show_dialog(today)
+
+  // No change both begins a cover and ends one, so this counts them, whichever screen made it.
+  @board.report_ended_covers(covers_before - @board.house.covers.size)
 }
 
 // Call this after `show`. A dialog may fill the screen, so the message then goes on top of it.
@@ -92,7 +96,7 @@ fn App.show_dialog(edit self, today: Date) {
     :removal(question) => question.show(edit @board)
     :ratings(screen) => screen.show(edit @board.house)
     :offers(screen) => screen.show(edit @board, today)
-    :week(sheet) => sheet.show(@board.house, edit @week_to_save)
+    :week(sheet) => sheet.show(edit @board, edit @week_to_save)
     :help => help.show()
   }
 
@@ -121,7 +125,7 @@ fn App.board_keys(edit self, today: Date) {
   if @board.current_lane().owner is some(person) { @person_keys(person) }
   if @board.card() is some(card) { @card_keys(card) }
   if ui.is_pressed(:char('t'), help: "trades") { @dialog = :offers(Offers(@board.house)) }
-  if ui.is_pressed(:char('w'), help: "week") { @dialog = :week(WeekSheet(today)) }
+  if ui.is_pressed(:char('w'), help: "week") { @dialog = :week(WeekSheet(today, @board.house)) }
   if ui.is_pressed(:char('?'), help: "all keys") { @dialog = :help }
   if ui.is_pressed(:char('q'), help: "quit") { @wants_to_quit = true }
 }

@@ -130,3 +130,9 @@ pub fn Board.update_chore(edit self, card: Card, take chore: Chore) {
   @house.update_chore(card.chore, chore)
   @select(card)
 }
+
+pub fn Board.report_ended_covers(edit self, count: Int) {
+  if count <= 0 { return }
+  if not @notice.is_empty() { @notice.add(" ") }
+  @notice.add("{count.with_noun("cover", "covers")} ended.")
+}

@@ -41,6 +41,16 @@ pub fn Driver.read(edit self, keys: Str) -> Text {
 
 pub fn Driver.go_to_lane(edit self, name: Str) { @state.board.select_lane(named(@house(), name)) }
 
+// On the week's screen, this goes down to the next turn whose line has this text.
+pub fn Driver.down_to(edit self, text: Str) {
+  for _ in 0..200 {
+    _ = @press(down)
+    if @highlighted().contains(text) { return }
+  }
+
+  panic("no such turn")
+}
+
 // Returns what's on the screen with its colors and styles, which could give something away too.
 pub fn Driver.styled_screen(edit self) -> List<List<tui.Run>> { @render().runs() }
 

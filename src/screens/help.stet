@@ -14,7 +14,7 @@ const keys: [(Str, Str); 13] = [
   ("r", "rate the jobs in private, as this lane's person"),
   ("n  X", "rename or remove this lane's person"),
   ("t", "find trades that leave nobody worse off"),
-  ("w", "see the week's list, and save it"),
+  ("w", "see the week's list, arrange cover, and save it"),
   ("q", "quit (every change is saved as it's made)"),
 ]
 

@@ -66,7 +66,7 @@ test "no lane, job or dialog shows anyone else's ratings" {
   house = twins.first.house()
   expect house != twins.second.house() and twins.have_same_loads()
 
-  twins.expect_alike_after_each(["", "?", escape, "w", down, right, escape])
+  twins.expect_alike_after_each(["", "?", escape, "w", down, right, "\r", escape, escape])
   for lane in house.lanes() {
     for card in cards(house, lane.chores) {
       twins.first.state.board.select(card)

@@ -1,38 +1,75 @@
-// Shows the week's list as it would be saved.
+// Shows the week's list as it would be saved, and arranges cover for its turns.
 import time { Date }
 import extra/term_ui as ui
 import ../household { Household }
-import ../week_list
+import ../week_list { Line }
+import ./board { Board }
+import ./cover_picker { CoverPicker }
 import ./styles
 
-pub type WeekSheet { monday: Date }
+// `selected` is a position in the list's lines.
+pub type WeekSheet { monday: Date, selected: Size, picker: CoverPicker? = none }
 
-pub fn WeekSheet.new(today: Date) -> WeekSheet { WeekSheet { monday: today.monday() } }
+pub fn WeekSheet.new(today: Date, house: Household) -> WeekSheet {
+  monday = today.monday()
+  WeekSheet { monday, selected: week_list.lines(house, monday).find_where(is_turn) else 0 }
+}
+
+fn is_turn(line: Line) -> Bool { line.turn is not none }
 
 // Returns true when the screen is finished with.
-pub fn WeekSheet.show(edit self, house: Household, edit week_to_save: Date?) -> Bool {
-  text = week_list.text(house, @monday)
-  lines = text.lines()
+pub fn WeekSheet.show(edit self, edit state: Board, edit week_to_save: Date?) -> Bool {
+  lines = week_list.lines(state.house, @monday)
   var is_done = false
-  ui.dialog("week", lines[0], width: :fill, height: :fill, gap: 1, () => {
-    ui.scroll_list("lines", lines.size - 1, at => {
-      line = lines[at + 1]
-      if line.starts_with(" ") { ui.text(line) } else { ui.label(line, style: styles.heading) }
-    })
+  ui.dialog("week", week_list.title(@monday), width: :fill, height: :fill, gap: 1, () => {
+    @show_lines(lines)
+    if not state.notice.is_empty() { ui.text(state.notice, style: styles.warning) }
+    if lines[@selected].turn is some(turn) and ui.is_pressed(:enter, help: "cover") {
+      @picker = CoverPicker(turn)
+    }
 
     if ui.is_pressed(:char('s'), help: "save this list") {
       (week_to_save, is_done) = (@monday, true)
     }
 
-    if ui.is_pressed(:left, help: "week before") { @move(-7) }
-    if ui.is_pressed(:right, help: "week after") { @move(7) }
+    if ui.is_pressed(:left, help: "week before") { @move(-7, state.house) }
+    if ui.is_pressed(:right, help: "week after") { @move(7, state.house) }
     if ui.is_pressed(:escape, help: "back") { is_done = true }
     ui.key_help()
   })
 
+  if edit @picker is some(picker) and picker.show(edit state.house) { @picker = none }
   is_done
 }
 
-fn WeekSheet.move(edit self, days: Int) {
-  if @monday.plus_days(days) is some(monday) { @monday = monday }
+fn WeekSheet.show_lines(edit self, lines: [Line]) {
+  wanted = ui.list("lines", lines.size, @selected, at => {
+    text = lines[at].text
+    if text.starts_with(" ") { ui.text(text) } else { ui.label(text, style: styles.heading) }
+  })
+
+  if wanted != @selected { @select_near(wanted, lines) }
+}
+
+// The cursor goes from turn to turn. It passes the first or the last only to bring the lines beyond
+// them into view.
+fn WeekSheet.select_near(edit self, wanted: Size, lines: [Line]) {
+  next = lines[wanted..].find_where(is_turn).map(offset => wanted + offset)
+  previous = lines[..wanted + 1].find_last_where(is_turn)
+  (first_shown, end_shown) = ui.visible_items("lines")
+  (ahead, behind, is_end_shown) = if wanted > @selected {
+    (next, previous, end_shown == lines.size)
+  } else {
+    (previous, next, first_shown == 0)
+  }
+
+  last_turn = if is_end_shown and is_turn(lines[@selected]) { behind } else { none }
+  @selected = ahead else last_turn else wanted
+}
+
+// Two weeks' lists differ in length only by their trips, so this keeps the same job selected.
+fn WeekSheet.move(edit self, days: Int, house: Household) {
+  monday = @monday.plus_days(days) else return
+  extra_lines = week_list.lines(house, monday).size - week_list.lines(house, @monday).size
+  (@monday, @selected) = (monday, max(@selected + extra_lines, 0))
 }

@@ -1,0 +1,56 @@
+// Offers one turn to everyone who's in for it.
+import extra/term_ui as ui
+import ../chores { Turn }
+import ../household { Household }
+import ../rota { Candidate }
+import ../week_list
+import ./styles
+
+pub type CoverPicker { turn: Turn, selected: Size = 0 }
+
+pub fn CoverPicker.new(turn: Turn) -> CoverPicker { CoverPicker { turn } }
+
+// Returns true when the dialog is finished with.
+pub fn CoverPicker.show(edit self, edit house: Household) -> Bool {
+  offered = rota.candidates(house, @turn)
+  var is_done = false
+  ui.dialog("cover", "Who will do it?", width: :fixed(60), gap: 1, () => {
+    ui.text(week_list.turn_name(house, @turn), style: styles.heading)
+    if offered.is_empty() {
+      ui.text("Nobody is in for this turn.", style: styles.warning)
+    } else {
+      height = ui.Length.fixed(min(offered.size, 12))
+      @selected = ui.list("people", offered.size, @selected, height: height, at => {
+        @show_candidate(offered[at], house)
+      })
+
+      if ui.is_pressed(:enter, help: "choose") {
+        house.cover(@turn, offered[@selected].person) catch _ { panic("everyone offered is in") }
+        is_done = true
+      }
+    }
+
+    if house.covers.has(@turn) and ui.is_pressed(:char('x'), help: "clear the cover") {
+      house.clear_cover(@turn)
+      is_done = true
+    }
+
+    if ui.is_pressed(:escape, help: "back") { is_done = true }
+    ui.key_help()
+  })
+
+  is_done
+}
+
+fn CoverPicker.show_candidate(self, candidate: Candidate, house: Household) {
+  role = if house.owners.get(@turn.chore) == candidate.person {
+    " (owner)"
+  } else if house.covers.get(@turn) == candidate.person {
+    " (cover)"
+  } else {
+    ""
+  }
+
+  overlap = if candidate.is_busy { "  ! has another turn then" } else { "" }
+  ui.text("{house.person(candidate.person).name}{role}{overlap}")
+}
