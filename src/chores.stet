@@ -56,6 +56,19 @@ pub spec fn burden(job: Job, person: PersonId) -> Int {
   job.schedule.days.size * job.schedule.minutes * rating
 }
 
+// The same, for one of its turns.
+pub spec fn turn_burden(job: Job, person: PersonId) -> Int {
+  job.schedule.minutes * (job.ratings.get(person) else 0)
+}
+
+// Returns none if the person hasn't rated the job.
+pub fn Job.turn_weight(self, person: PersonId) -> Int? {
+  claim (result is none) == (@rating_by(person) is none)
+  claim (result else 0) == turn_burden(self, person)
+
+  @schedule.minutes * (try @ratings.get(person))
+}
+
 // The first job is the chore itself, and the rest are nested under it.
 pub data Chore { jobs: List<Job> } where jobs.size >= 1
 

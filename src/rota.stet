@@ -1,5 +1,5 @@
 // The turns of a dated week, and who will really do them.
-import ./chores { Turn }
+import ./chores { Turn, turn_burden }
 import ./dates { DayNumber }
 import ./household { Household, is_in_for, is_turn }
 import ./people { PersonId }
@@ -37,6 +37,38 @@ pub fn turns_of_week(house: Household, monday: DayNumber) -> List<Turn> {
 
 pub fn count_needing_cover(house: Household, monday: DayNumber) -> Int {
   turns_of_week(house, monday).count(turn => house.duty(turn) is :needs_cover)
+}
+
+// `has_unrated` says that the total leaves out a turn whose job the person hasn't rated.
+pub data WeekLoad { total: Int, has_unrated: Bool }
+
+// Returns what the turns that someone will really do weigh to them.
+fn load_of(house: Household, turns: [Turn], person: PersonId) -> WeekLoad {
+  claim result.total == turns.sum(turn => {
+    if house.doer(turn) == person { turn_burden(house.job(turn), person) } else { 0 }
+  })
+
+  claim result.has_unrated == any turn in turns {
+    house.doer(turn) == person and house.job(turn).rating_by(person) is none
+  }
+
+  var total = 0, has_unrated = false
+  for turn in turns {
+    if house.doer(turn) != person { continue }
+    if house.job(turn).turn_weight(person) is some(weight) {
+      total += weight
+    } else {
+      has_unrated = true
+    }
+  }
+
+  WeekLoad { total, has_unrated }
+}
+
+// Returns everyone's load for the week, in lane order.
+pub fn week_loads(house: Household, monday: DayNumber) -> Map<PersonId, WeekLoad> {
+  turns = turns_of_week(house, monday)
+  Map.of(house.people.keys(), id => (id, load_of(house, turns, id)))
 }
 
 // Returns who will be doing any other turn during this one. No job takes over a day, so such a turn

@@ -4,6 +4,7 @@ import random
 import ../fixtures { pin_of, random_house }
 import ../household { Household }
 import ../people { PersonId }
+import ../rota
 import ./board { Card, cards }
 import ./driver { Driver, down, escape, go_away, right }
 
@@ -46,6 +47,13 @@ fn Twins.new(seed: u64, people_count: Size, chore_count: Size, size: (Int, Int))
 fn Twins.have_same_loads(self) -> Bool {
   (first, second) = (@first.house(), @second.house())
   first.people.all((person, _) => first.load(person) == second.load(person))
+}
+
+// A trip or a cover can make a week's loads differ, though the board's agree.
+fn Twins.show_different_week_loads(self) -> Bool {
+  some(:week(sheet)) = @first.state.dialog else return false
+  monday = sheet.monday.day_number()
+  rota.week_loads(@first.house(), monday) != rota.week_loads(@second.house(), monday)
 }
 
 fn Twins.press(edit self, keys: Str) { _ = (@first.press(keys), @second.press(keys)) }
@@ -103,6 +111,6 @@ test "whatever is pressed, other people's ratings show only through their loads"
 
     // A load that changes can give a rating away, as NOTES.md says.
     if not twins.have_same_loads() { return }
-    expect twins.look_alike()
+    expect twins.look_alike() or twins.show_different_week_loads()
   }
 }

@@ -1,14 +1,17 @@
-// Shows the week's list as it would be saved, and arranges cover for its turns.
+// Shows the week's list as it would be saved, below that week's loads, and arranges cover for its
+// turns.
 import time { Date }
 import extra/term_ui as ui
+import extra/tui
 import ../household { Household }
+import ../rota
 import ../week_list { Line }
 import ./board { Board }
 import ./cover_picker { CoverPicker }
 import ./styles
 
 // `selected` is a position in the list's lines.
-pub type WeekSheet { monday: Date, selected: Size, picker: CoverPicker? = none }
+pub type WeekSheet { pub readonly monday: Date, selected: Size, picker: CoverPicker? = none }
 
 pub fn WeekSheet.new(today: Date, house: Household) -> WeekSheet {
   monday = today.monday()
@@ -22,7 +25,11 @@ pub fn WeekSheet.show(edit self, edit state: Board, edit week_to_save: Date?) ->
   lines = week_list.lines(state.house, @monday)
   var is_done = false
   ui.dialog("week", week_list.title(@monday), width: :fill, height: :fill, gap: 1, () => {
-    @show_lines(lines)
+    ui.with_size((columns, rows) => ui.column(height: :fill, gap: 1, () => {
+      @show_loads(state.house, columns, rows / 2)
+      @show_lines(lines)
+    }))
+
     if not state.notice.is_empty() { ui.text(state.notice, style: styles.warning) }
     if lines[@selected].turn is some(turn) and ui.is_pressed(:enter, help: "cover") {
       @picker = CoverPicker(turn)
@@ -40,6 +47,22 @@ pub fn WeekSheet.show(edit self, edit state: Board, edit week_to_save: Date?) ->
 
   if edit @picker is some(picker) and picker.show(edit state.house) { @picker = none }
   is_done
+}
+
+// As many loads go on a row as fit, and none is split between two rows.
+fn WeekSheet.show_loads(self, house: Household, columns: Size, max_rows: Size) {
+  var rows: List<Text> = ["Week's loads:"]
+  for id, load in rota.week_loads(house, @monday.day_number()) {
+    entry = "{house.person(id).name} {load.total}{if load.has_unrated { "+?" } else { "" }}"
+    edit row = rows[rows.size - 1]
+    if tui.display_width("{row}  {entry}") <= columns {
+      row.add("  {entry}")
+    } else {
+      rows.push(entry)
+    }
+  }
+
+  ui.column(height: :at_most(max_rows), () => for row in rows { ui.text(row) })
 }
 
 fn WeekSheet.show_lines(edit self, lines: [Line]) {

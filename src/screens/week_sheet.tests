@@ -1,5 +1,7 @@
-import ../fixtures { listed, march_date, monday_chore, rated_house, sample_without }
-import ./driver { Driver, down, left, right, up }
+import ../fixtures {
+  listed, march_date, monday_chore, named, random_house, rated_house, sample_without, turn_of,
+}
+import ./driver { Driver, down, escape, left, right, up }
 
 test "down and up go through every turn, and stop at the first and the last" {
   house = sample_without("Lakshmi")
@@ -44,4 +46,36 @@ test "a week with no turns has nothing to cover" {
   var user = Driver(rated_house([[]], []))
   expect user.press("w{down}{down}\r{right}{up}\r").contains("Nothing to do")
   expect user.house() == rated_house([[]], [])
+}
+
+test "a week's load leaves out the turns that someone misses, and the board's doesn't" {
+  var user = Driver(sample_without("Lakshmi"))
+  for (keys, load) in [("w", 2430), (right, 1650), (right, 2430), (escape, 2430)] {
+    expect user.read(keys).contains("Lakshmi {load} ")
+  }
+}
+
+test "a cover counts in the coverer's week, by their own rating" {
+  var house = sample_without("Lakshmi")
+  house.cover(turn_of(house, "Cook dinner", 12), named(house, "Ravi"))
+  var user = Driver(house)
+  expect user.read("").contains("Ravi 1170 ")
+  expect user.read("w{right}").contains("Lakshmi 1650 Ravi 1270 ")
+}
+
+test "a week's load says when it leaves out an unrated turn" {
+  var house = rated_house([[2, 3], [0, 1]], [0, 1])
+  house.cover(turn_of(house, "Dishes", 8), named(house, "Padma"))
+  var user = Driver(house)
+  expect user.read("w").contains("Ravi 120 Padma 60 ")
+  expect user.read(right).contains("Ravi 0 Padma 60+? ")
+}
+
+test "with no trips or covers, everyone's load for the week is as on the board" (seed: u64) {
+  house = random_house(seed, 20, 24)
+  screen = Driver(house).read("w")
+  for id, person in house.people {
+    mark = if house.has_unrated_load(id) { "+?" } else { "" }
+    expect screen.contains("{person.name} {house.load(id)}{mark} ")
+  }
 }
