@@ -15,8 +15,8 @@ limits src/main.stet
   // the saved bytes.
   only src/household, src/search may use src/chores.Chore.weight
   only src/trades, src/screens/board_view may use src/household.Household.load
-  only src/rota may use src/chores.Job.turn_weight
-  only src/screens/week_sheet may use src/rota.week_loads
+  only src/rota, src/gaps may use src/chores.Job.turn_weight
+  only src/gaps, src/screens/week_sheet may use src/rota.week_loads
   only src/screens/offers may use src/trades.is_lighter
   only src/household_file may use bytes.encode, bytes.encode_to
   only src/folder may use src/household_file.encode

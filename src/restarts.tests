@@ -64,27 +64,13 @@ test "someone who is rating is told that their ratings aren't being saved" with 
   })
 }
 
+const dialog_keys: List<Text> = [
+  "", " ", "?", "a", "c", "e", "h", "n", "o", "oa", "p", "r", "r1234\r", "t", "w", "w\r", "wf", "x",
+  "X",
+]
+
 test "a failed save is shown whatever is open, until one works" with scenarios {
-  keys = each(
-    "",
-    " ",
-    "?",
-    "a",
-    "c",
-    "e",
-    "h",
-    "n",
-    "o",
-    "oa",
-    "p",
-    "r",
-    "r1234\r",
-    "t",
-    "w",
-    "w\r",
-    "x",
-    "X",
-  )
+  keys = each(dialog_keys)
   scenarios.run(program.main, autostart: false, () => {
     process = open_board("2 chores")
     main_host().edit_disk(disk => disk.free_bytes = 0)

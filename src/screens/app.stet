@@ -96,7 +96,7 @@ fn App.show_dialog(edit self, today: Date) {
     :removal(question) => question.show(edit @board)
     :ratings(screen) => screen.show(edit @board.house)
     :offers(screen) => screen.show(edit @board, today)
-    :week(sheet) => sheet.show(edit @board, edit @week_to_save)
+    :week(sheet) => sheet.show(edit @board, today, edit @week_to_save)
     :help => help.show()
   }
 

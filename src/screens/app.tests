@@ -14,7 +14,7 @@ const gestures: List<Text> = [
   "\x1b[A", "\x1b[B", "\x1b[C", "\x1b[D", "\x1b", "\r", "\t", " ", "?", "e", "h", "r", "t", "w",
   "n", " \x1b[C ", " \x1b[D ", "xy", "Xy", "t\r", "aLatha\r", "hd\r", "ha\r",
   "cMilk\rsun\r23:30\r60\r", "sOkra\rmon\r1\r30\r", "pMenu\rtue\r2\r5\r", "e\r\r\x152\r\r",
-  "r1234\r1234\r513\x1b", "o", "oxy", "w\r\r", "w\rx",
+  "r1234\r1234\r513\x1b", "o", "oxy", "w\r\r", "w\rx", "wf\r",
 ] + [go_away]
 
 test "whatever is pressed, each chore is in one lane, and the household can be saved" (
@@ -45,6 +45,6 @@ test "every dialog can be drawn on a cramped screen" {
 
 test "a turn can be covered on a cramped screen" {
   var user = Driver(rated_house([[5, 1], [1, 5]], [0, 1]), each((0, 0), (3, 2), (24, 6)))
-  for keys in ["w", "\r", driver.down, "\r", escape] { _ = user.press(keys) }
+  for keys in ["w", "\r", driver.down, "\r", "f", "\r", escape] { _ = user.press(keys) }
   expect user.house().covers.size == 1 and user.state.dialog is none
 }

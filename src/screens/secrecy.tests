@@ -91,7 +91,7 @@ test "no lane, job or dialog shows anyone else's ratings" {
   expect twins.first.house() == house
 }
 
-// This leaves out t, since the trades that are found do depend on ratings.
+// This leaves out t and f, since the trades and the cover that are found do depend on ratings.
 const gestures: List<Text> = [
   "\x1b[A", "\x1b[B", "\x1b[C", "\x1b[D", "\x1b[C\x1b[C\x1b[C", "\x1b", "\r", " ", "?", "w", "e",
   "h", "n", "x", "X", "r", "p", "s", "c", "a", "d", "y", "3", "r1000\r", "r\x12",

@@ -8,10 +8,13 @@ import ../rota
 import ../week_list { Line }
 import ./board { Board }
 import ./cover_picker { CoverPicker }
+import ./proposed_cover { ProposedCover }
 import ./styles
 
+type Question = picker(CoverPicker) | proposed(ProposedCover)
+
 // `selected` is a position in the list's lines.
-pub type WeekSheet { pub readonly monday: Date, selected: Size, picker: CoverPicker? = none }
+pub type WeekSheet { pub readonly monday: Date, selected: Size, question: Question? = none }
 
 pub fn WeekSheet.new(today: Date, house: Household) -> WeekSheet {
   monday = today.monday()
@@ -21,7 +24,7 @@ pub fn WeekSheet.new(today: Date, house: Household) -> WeekSheet {
 fn is_turn(line: Line) -> Bool { line.turn is not none }
 
 // Returns true when the screen is finished with.
-pub fn WeekSheet.show(edit self, edit state: Board, edit week_to_save: Date?) -> Bool {
+pub fn WeekSheet.show(edit self, edit state: Board, today: Date, edit week_to_save: Date?) -> Bool {
   lines = week_list.lines(state.house, @monday)
   var is_done = false
   ui.dialog("week", week_list.title(@monday), width: :fill, height: :fill, gap: 1, () => {
@@ -32,7 +35,11 @@ pub fn WeekSheet.show(edit self, edit state: Board, edit week_to_save: Date?) ->
 
     if not state.notice.is_empty() { ui.text(state.notice, style: styles.warning) }
     if lines[@selected].turn is some(turn) and ui.is_pressed(:enter, help: "cover") {
-      @picker = CoverPicker(turn)
+      @question = :picker(CoverPicker(turn))
+    }
+
+    if ui.is_pressed(:char('f'), help: "fill the gaps") {
+      @question = :proposed(ProposedCover(state.house, @monday, today))
     }
 
     if ui.is_pressed(:char('s'), help: "save this list") {
@@ -45,8 +52,18 @@ pub fn WeekSheet.show(edit self, edit state: Board, edit week_to_save: Date?) ->
     ui.key_help()
   })
 
-  if edit @picker is some(picker) and picker.show(edit state.house) { @picker = none }
+  @show_question(edit state.house)
   is_done
+}
+
+fn WeekSheet.show_question(edit self, edit house: Household) {
+  edit open = @question else return
+  is_answered = match edit open {
+    :picker(picker) => picker.show(edit house)
+    :proposed(cover) => cover.show(edit house)
+  }
+
+  if is_answered { @question = none }
 }
 
 // As many loads go on a row as fit, and none is split between two rows.

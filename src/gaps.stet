@@ -1,0 +1,52 @@
+// Proposes cover for the turns that have nobody.
+import ./chores { Turn }
+import ./dates { DayNumber }
+import ./household { Household, is_in_for }
+import ./people { PersonId }
+import ./rota
+
+// `taker` is none if nobody can take the turn.
+pub data Proposal { turn: Turn, taker: PersonId? }
+
+// Returns a proposal for each of the week's turns that has nobody, from today on, in the list's
+// order.
+pub fn propose(house: Household, monday: DayNumber, today: DayNumber) -> List<Proposal> {
+  // No turn is taken from anyone, and none is given to someone who's out or hasn't rated it.
+  claim every proposal in result {
+    proposal.turn.day >= today and house.doer(proposal.turn) is none
+  }
+
+  claim every proposal in result {
+    if proposal.taker is some(id) {
+      is_in_for(house, id, proposal.turn) and house.job(proposal.turn).rating_by(id) is not none
+    }
+  }
+
+  // Earlier proposals count, so each is made in this draft and added to these loads.
+  var draft = copy house, loads = rota.week_loads(house, monday), proposals = List<Proposal>()
+  for turn in rota.turns_of_week(house, monday) {
+    if turn.day < today or house.doer(turn) is not none { continue }
+    free = rota.candidates(draft, turn).filter(each => not each.is_busy)
+    loads_after = free.filter_map(each => {
+      some((each.person, loads[each.person].total + try house.job(turn).turn_weight(each.person)))
+    })
+
+    // Of several that tie, `min_by` gives the first, which is the earliest lane.
+    lightest = loads_after.min_by(((_, load)) => load)
+    if lightest is some((taker, load)) {
+      draft.cover(turn, taker) catch _ { panic("every candidate is in") }
+      loads[taker].total = load
+    }
+
+    proposals.push(Proposal { turn, taker: lightest?.0 })
+  }
+
+  proposals
+}
+
+pub fn accept(edit house: Household, proposals: [Proposal]) {
+  for proposal in proposals {
+    taker = proposal.taker else continue
+    house.cover(proposal.turn, taker) catch _ { panic("nothing changes while cover is proposed") }
+  }
+}
