@@ -2,12 +2,12 @@
 import tasks
 import extra/tui
 import server/scenarios { HostProcess, becomes_true, main_host, start_command }
-import ./fixtures { rated_house, sample_without }
+import ./fixtures { march_date, rated_house, sample_without }
 import ./household { Household }
 import ./household_file
 import ./main as program
 import ./sample
-import ./screens/driver { Driver, right }
+import ./screens/driver { Driver, down, right }
 
 fn shows(process: HostProcess, text: Str) -> Bool {
   becomes_true(2s, () => {
@@ -137,6 +137,24 @@ test "a trip outlives a program that's stopped straight after it" with scenarios
   scenarios.run(program.main, autostart: false, () => {
     kill_after_entering(open_board("2 chores"), "{right.repeat(3)}{wedding_but_for_enter}")
     expect saved_household() == sample_without("Lakshmi")
+  })
+}
+
+test "after a restart, the saved list has the trip and the cover" with scenarios {
+  scenarios.run(program.main, autostart: false, () => {
+    _ = tasks.sleep(march_date(1).start_of_day() + 12h - Clock.now())
+    kill_after_entering(open_board("2 chores"), "{right.repeat(3)}{wedding_but_for_enter}")
+
+    // Friday's dinner is the week's 49th turn, and Ravi is the third who's in for it.
+    kill_after_entering(open_board("5 turns need cover"), "w{right}{down.repeat(48)}\r{down}{down}")
+    process = open_board("4 turns need cover")
+    process.type_text("w{right}s")
+    expect shows(process, "Saved")
+    list = scenarios.read_file("home/week-2027-03-08.txt") else panic("it was saved")
+    (until_saturday, some(from_saturday)) = list.cut_text("Saturday") else panic("a day is missing")
+    expect list.contains("Lakshmi is away from 12 March 2027 19:00 until 14 March 2027 18:00")
+    expect until_saturday.contains("[ ] 19:00  Ravi (cover) - Cook dinner (50 min)")
+    expect from_saturday.contains("[ ] 19:00  NEEDS COVER - Cook dinner (50 min)")
   })
 }
 

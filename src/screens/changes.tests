@@ -2,9 +2,10 @@
 // claims in household.stet can't see a form that passes the wrong chore, or leaves part of one out.
 import random
 import ../chores { Kind }
-import ../fixtures { pin_of, random_house, trip }
+import ../fixtures { march, pin_of, random_house, trip }
 import ../household { Household }
 import ../people { PersonId }
+import ../rota
 import ../search
 import ../trips { Trip }
 import ../week { Day, HomeHours, Schedule }
@@ -19,7 +20,15 @@ data ModelPerson {
   trips: List<Trip> = [],
 }
 
-data ModelJob { kind: Kind, title: Text, schedule: Schedule, ratings: Map<PersonId, Int> = Map() }
+data ModelJob {
+  kind: Kind,
+  title: Text,
+  schedule: Schedule,
+  ratings: Map<PersonId, Int> = Map(),
+  // These go by the day of March 2027.
+  covers: Map<Int, PersonId> = Map(),
+}
+
 data ModelChore { jobs: List<ModelJob>, owner: PersonId? = none }
 data Model { people: List<ModelPerson>, chores: List<ModelChore> }
 
@@ -36,9 +45,18 @@ fn Model.of(house: Household, ids: [PersonId]) -> Model {
 
   var planned = List<ModelChore>()
   for id, chore in house.chores {
-    jobs = chore.jobs.map(job => {
+    jobs = List.filled_by(chore.jobs.size, at => {
+      job = chore.jobs[at]
+      covers = Map.of_pairs(house.covers.filter_map((turn, coverer) => {
+        if turn.chore == id and turn.job == at {
+          some((turn.day - march(1) + 1, coverer))
+        } else {
+          none
+        }
+      }))
+
       ratings = Map.of_pairs(ids.filter_map(rater => some((rater, Int(try job.rating_by(rater))))))
-      ModelJob { kind: job.kind, title: job.title, schedule: job.schedule, ratings }
+      ModelJob { kind: job.kind, title: job.title, schedule: job.schedule, ratings, covers }
     })
 
     planned.push(ModelChore { jobs, owner: house.owners.get(id) })
@@ -68,15 +86,47 @@ fn Model.unclaim_missed(edit self) {
   }
 }
 
+fn is_during(away: Trip, schedule: Schedule, day: Int) -> Bool {
+  start = march(day) * 1440 + schedule.start
+  any minute in start..start + schedule.minutes { away.from <= minute / 60 < away.until }
+}
+
+fn ModelPerson.is_in(self, schedule: Schedule, day: Int) -> Bool {
+  start = (day - 1) * 1440 + schedule.start
+  (every minute in start..start + schedule.minutes { @home.is_home[minute % 10080 / 60] })
+    and not @trips.any(away => is_during(away, schedule, day))
+}
+
+fn Model.end_lapsed_covers(edit self) {
+  for edit chore in @chores {
+    for edit job in chore.jobs {
+      job.covers.retain((day, id) => {
+        chore.owner != id
+          and job.schedule.days.has(Day.all[(day - 1) % 7])
+          and @people.any(person => person.id == id and person.is_in(job.schedule, day))
+      })
+    }
+  }
+}
+
+fn Model.cover_count(self) -> Int { @chores.sum(chore => chore.jobs.sum(job => job.covers.size)) }
+
 fn Model.erase_ratings(edit self, id: PersonId) {
   for edit chore in @chores {
     for edit job in chore.jobs { _ = job.ratings.swap_remove(id) }
   }
 }
 
-type Family { user: Driver, model: Model, ids: List<PersonId>, dice: random.Rng }
+type Family {
+  user: Driver,
+  model: Model,
+  ids: List<PersonId>,
+  dice: random.Rng,
+  // What the screens have shown in this step.
+  seen: Text = "",
+}
 
-fn Family.press(edit self, keys: Str) { _ = @user.press(keys) }
+fn Family.press(edit self, keys: Str) { @seen.add(" {@user.read(keys)}") }
 
 // Puts the cursor in someone's lane, and returns their position in the model.
 fn Family.go_to_person(edit self) -> Int {
@@ -137,8 +187,8 @@ fn Family.toggle_a_day(edit self) {
 fn Family.add_trip(edit self) {
   (at, from_day) = (@go_to_person(), @dice.between(1, 14))
   (from_hour, until_day, until_hour) = (@dice.below(24), from_day + @dice.below(6), @dice.below(24))
-  @press("oa{from_day} March 2027\r{from_hour}\r{until_day} March 2027\r{until_hour}\r{escape}")
-  if (from_day, from_hour) >= (until_day, until_hour) { return }
+  @press("oa{from_day} March 2027\r{from_hour}\r{until_day} March 2027\r{until_hour}\r")
+  if (from_day, from_hour) >= (until_day, until_hour) { return @press(escape) }
   @model.people[at].trips.push(trip(from_day, from_hour, until_day, until_hour))
 }
 
@@ -148,8 +198,40 @@ fn Family.remove_trip(edit self) {
   if listed.is_empty() { return }
   row = @dice.below(listed.size)
   @press("o{down.repeat(row)}xy")
-  edit held = @model.people[at].trips
-  _ = held.remove(held.find(listed[row]) else panic("it was listed"))
+  edit person = @model.people[at]
+  _ = person.trips.remove(person.trips.find(listed[row]) else panic("it was listed"))
+  for edit chore in @model.chores {
+    if chore.owner != person.id { continue }
+    for edit job in chore.jobs {
+      job.covers.retain((day, _) => {
+        not (is_during(listed[row], job.schedule, day) and person.is_in(job.schedule, day))
+      })
+    }
+  }
+}
+
+// Gives one of next week's turns to any of the people who are in for it, or clears its cover.
+fn Family.cover(edit self) {
+  house = @user.house()
+  turns = rota.turns_of_week(house, march(8))
+  row = @dice.below(turns.size)
+  (turn, day) = (turns[row], turns[row].day - march(1) + 1)
+  @press("w{right}{down.repeat(row)}\r")
+  chore = house.chores.keys().find(turn.chore) else panic("no such chore")
+  job = copy @model.chores[chore].jobs[turn.job]
+  offered = @model.people.filter(person => person.is_in(job.schedule, day))
+  if offered.is_empty() {
+    @press(escape)
+  } else if job.covers.has(day) and @dice.chance(0.5) {
+    @press("x")
+    _ = @model.chores[chore].jobs[turn.job].covers.swap_remove(day)
+  } else {
+    chosen = @dice.below(offered.size)
+    @press("{down.repeat(chosen)}\r")
+    @model.chores[chore].jobs[turn.job].covers[day] = offered[chosen].id
+  }
+
+  @press(escape)
 }
 
 fn Family.remove_person(edit self) {
@@ -193,7 +275,7 @@ fn Family.edit_job(edit self) {
   @press("e")
   typed = @type_job(@model.chores[chore].jobs[job].kind)
   edit changed = @model.chores[chore].jobs[job]
-  changed = ModelJob { ..typed, ratings: changed.ratings }
+  changed = ModelJob { ..typed, ratings: changed.ratings, covers: changed.covers }
 }
 
 fn Family.remove_job(edit self) {
@@ -230,6 +312,7 @@ fn Family.back_out(edit self) {
     @press("{keys}{escape}")
   }
 
+  for keys in ["w\r{down}", "wf"] { @press("{keys}{escape}{escape}") }
   _ = @go_to_person()
   for keys in ["n1", "hd", "X", "oa1\r", "ox", "r0000\r1", "r\x12{new_pin}\r"] {
     @press("{keys}{escape}")
@@ -239,7 +322,7 @@ fn Family.back_out(edit self) {
 fn Family.take_a_step(edit self) {
   if @model.people.is_empty() { return @add_person() }
   if @model.chores.is_empty() { return @add_chore() }
-  match @dice.below(19) {
+  match @dice.below(21) {
     0 => @add_person()
     1 => @rename()
     2 => @toggle_a_day()
@@ -255,12 +338,26 @@ fn Family.take_a_step(edit self) {
     12 => @back_out()
     13 | 14 | 15 => @add_trip()
     16 => @remove_trip()
+    17 | 18 => @cover()
     else => @carry_right()
   }
 }
 
+// A third of next week's turns start with a cover, so that most changes meet some.
+fn house_with_covers(seed: u64) -> Household {
+  var house = random_house(seed, 6, 10), dice = random.new(seed)
+  for turn in rota.turns_of_week(house, march(8)) {
+    coverer = house.people.keys()[dice.below(6)]
+    if dice.chance(0.3) {
+      house.cover(turn, coverer) catch household.NotIn(_) {}
+    }
+  }
+
+  house
+}
+
 test "each change does what its screen says, and leaves everything else alone" (seed: u64) {
-  house = random_house(seed, 6, 10)
+  house = house_with_covers(seed)
   ids = house.people.keys()
   var family = Family {
     user: Driver(house),
@@ -270,9 +367,14 @@ test "each change does what its screen says, and leaves everything else alone" (
   }
 
   for _ in 0..30 {
+    covers_before = family.model.cover_count()
+    family.seen.clear()
     family.take_a_step()
     family.model.unclaim_missed()
+    family.model.end_lapsed_covers()
     expect family.user.state.dialog is none
     expect Model.of(family.user.house(), family.ids) == family.model
+    ended = covers_before - family.model.cover_count()
+    expect ended <= 0 or family.seen.contains(" {ended.with_noun("cover", "covers")} ended.")
   }
 }
