@@ -335,7 +335,7 @@ pub data NotIn {}
 
 // Has this person do the turn. If they own it, that just clears its cover.
 pub fn Household.cover(edit self, turn: Turn, id: PersonId) {
-  require @people.has(id), @job(turn).schedule.days.has(dates.weekday(turn.day))
+  require @people.has(id)
 
   claim succeeds == is_in_for(old self, id, turn)
   claim if fails {
@@ -348,6 +348,10 @@ pub fn Household.cover(edit self, turn: Turn, id: PersonId) {
 
   claim keeps_other_covers(old self, self, turn)
   claim identical(self, Household { ..old self, covers: @covers })
+
+  if not @job(turn).schedule.days.has(dates.weekday(turn.day)) {
+    panic("a turn comes from this household")
+  }
 
   if not @is_in(id, turn) { fail NotIn {} }
   if @owners.get(turn.chore) == id { @clear_cover(turn) } else { @covers[turn] = id }

@@ -36,6 +36,12 @@ pub fn turns_of_week(house: Household, monday: DayNumber) -> List<Turn> {
 }
 
 pub fn count_needing_cover(house: Household, monday: DayNumber) -> Int {
+  // The board asks at every key. An owner's usual hours include their turns, so it takes a trip.
+  start = dates.week_span(monday).from
+  if house.people.all((_, person) => person.trips.all(trip => trip.until * 60 <= start)) {
+    return 0
+  }
+
   turns_of_week(house, monday).count(turn => house.duty(turn) is :needs_cover)
 }
 

@@ -103,3 +103,21 @@ board.quit()
 [week_list] = glob.glob("large/week-*.txt")
 text = open(week_list).read()
 assert (text.count("Person"), text.count("UNCLAIMED")) == (7 * CHORES, 1)
+
+# Half of them go away until the end of the calendar, and the others cover a whole week for them.
+board = Board("large")
+board.press("", "Spare")
+for person in range(PEOPLE // 2):
+    board.type(f"{RIGHT}oa1 jan 2000\r0\r31 dec 9999\r23\r")
+board.press(f"{LEFT} {RIGHT}", "miss")
+board.press("\x1b", "trades")
+board.press(f"w{RIGHT}", "loads:")
+start = time.monotonic()
+board.press("f", "accept")
+print(f"proposing cover took {time.monotonic() - start:.2f} s")
+board.press("\rs", "Saved")
+board.quit()
+text = open(max(glob.glob("large/week-*.txt"))).read()
+assert text.count("[ ]") == 7 * CHORES + 1 and text.count("is away") == PEOPLE // 2
+assert text.count("(cover)") > 2 * CHORES
+assert not any(f"  Person {person} - " in text for person in range(PEOPLE // 2))
