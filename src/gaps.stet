@@ -3,7 +3,7 @@ import ./chores { Turn }
 import ./dates { DayNumber }
 import ./household { Household, is_in_for }
 import ./people { PersonId }
-import ./rota
+import ./rota { WeekLoad }
 
 // `taker` is none if nobody can take the turn.
 pub data Proposal { turn: Turn, taker: PersonId? }
@@ -25,14 +25,10 @@ pub fn propose(house: Household, monday: DayNumber, today: DayNumber) -> List<Pr
   // Earlier proposals count, so each is made in this draft and added to these loads.
   var draft = copy house, loads = rota.week_loads(house, monday), proposals = List<Proposal>()
   for turn in rota.turns_of_week(house, monday) {
-    if turn.day < today or house.doer(turn) is not none { continue }
-    free = rota.candidates(draft, turn).filter(each => not each.is_busy)
-    loads_after = free.filter_map(each => {
-      some((each.person, loads[each.person].total + try house.job(turn).turn_weight(each.person)))
-    })
+    invariant identical(draft.people, house.people) and identical(draft.chores, house.chores)
 
-    // Of several that tie, `min_by` gives the first, which is the earliest lane.
-    lightest = loads_after.min_by(((_, load)) => load)
+    if turn.day < today or house.doer(turn) is not none { continue }
+    lightest = lightest_taker(draft, loads, turn)
     if lightest is some((taker, load)) {
       draft.cover(turn, taker) catch _ { panic("every candidate is in") }
       loads[taker].total = load
@@ -42,6 +38,30 @@ pub fn propose(house: Household, monday: DayNumber, today: DayNumber) -> List<Pr
   }
 
   proposals
+}
+
+// Returns who would have the lowest load after taking the turn, and that load.
+fn lightest_taker(
+  house: Household,
+  loads: Map<PersonId, WeekLoad>,
+  turn: Turn,
+) -> (PersonId, Int)? {
+  claim if result is some((id, _)) {
+    is_in_for(house, id, turn) and house.job(turn).rating_by(id) is not none
+  }
+
+  var lightest: (PersonId, Int)? = none
+  for candidate in rota.candidates(house, turn) {
+    if candidate.is_busy { continue }
+    weight = house.job(turn).turn_weight(candidate.person) else continue
+    load = loads[candidate.person].total + weight
+
+    // A tie goes to the earlier lane.
+    if lightest is some((_, lowest)) and lowest <= load { continue }
+    lightest = (candidate.person, load)
+  }
+
+  lightest
 }
 
 pub fn accept(edit house: Household, proposals: [Proposal]) {

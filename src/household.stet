@@ -441,6 +441,17 @@ pub fn Household.remove_job(edit self, id: ChoreId, at: Size) {
 
   var kept = Map<Turn, PersonId>()
   for turn, coverer in @covers {
+    invariant every moved: Turn {
+      if moved.chore != id or moved.job < at {
+        kept.get(moved) == if _rest.has(moved) { none } else { @covers.get(moved) }
+      } else if moved.job < @chores[id].jobs.size {
+        was = Turn { ..moved, job: moved.job + 1 }
+        kept.get(moved) == if _rest.has(was) { none } else { @covers.get(was) }
+      } else {
+        not kept.has(moved)
+      }
+    }
+
     if turn.chore != id or turn.job < at {
       kept[turn] = coverer
     } else if turn.job > at {

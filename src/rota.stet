@@ -14,7 +14,21 @@ pub fn turns_on(house: Household, day: DayNumber) -> List<Turn> {
   weekday = dates.weekday(day)
   var turns = List<Turn>()
   for id, chore in house.chores {
+    invariant every turn: Turn {
+      is_done = not _rest.has(turn.chore)
+      turns.count(other => other == turn)
+        == if is_done and turn.day == day and is_turn(house.chores, turn) { 1 } else { 0 }
+    }
+
+    spec before = turns
     for at, job in chore.jobs {
+      invariant every turn: Turn {
+        is_new =
+          turn.chore == id and turn.job < at and turn.day == day and is_turn(house.chores, turn)
+        turns.count(other => other == turn)
+          == before.count(other => other == turn) + if is_new { 1 } else { 0 }
+      }
+
       if job.schedule.days.has(weekday) { turns.push(Turn { chore: id, job: at, day }) }
     }
   }
@@ -73,6 +87,10 @@ fn load_of(house: Household, turns: [Turn], person: PersonId) -> WeekLoad {
 
 // Returns everyone's load for the week, in lane order.
 pub fn week_loads(house: Household, monday: DayNumber) -> Map<PersonId, WeekLoad> {
+  claim every id, _ in house.people {
+    result.get(id) == load_of(house, turns_of_week(house, monday), id)
+  }
+
   turns = turns_of_week(house, monday)
   Map.of(house.people.keys(), id => (id, load_of(house, turns, id)))
 }
@@ -100,6 +118,8 @@ pub data Candidate { person: PersonId, is_busy: Bool }
 pub fn candidates(house: Household, turn: Turn) -> List<Candidate> {
   claim result.map(each => each.person)
     == house.people.keys().filter(id => is_in_for(house, id, turn))
+
+  claim every each in result { is_in_for(house, each.person, turn) }
 
   busy = busy_during(house, turn)
   members = house.people.keys().filter(id => house.is_in(id, turn))

@@ -68,6 +68,14 @@ pub fn Trade.outcome(self, house: Household) -> Household? {
   if not 2 <= @traders().size <= 3 { return none }
   var after = copy house
   for at, handover in @handovers {
+    invariant identical(after.chores, house.chores) and identical(after.people, house.people)
+    invariant every id: ChoreId {
+      after.owners.get(id) == house.owners.get(id)
+        or any earlier in @handovers[..at] { earlier.chore == id }
+    }
+
+    invariant household.ends_just_lapsed_covers(house, after)
+
     chore = try house.chores.get(handover.chore)
     if @handovers[..at].any(earlier => earlier.chore == handover.chore) { return none }
     if house.owners.get(handover.chore) != handover.from or not house.people.has(handover.to) {

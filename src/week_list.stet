@@ -2,8 +2,8 @@
 // or loads, since it may leave the house.
 import time { Date }
 import ./chores { Turn }
-import ./dates { day_and_month }
-import ./household { Household }
+import ./dates { DayNumber, day_and_month }
+import ./household { Household, is_turn }
 import ./rota
 import ./week { Day }
 
@@ -31,7 +31,7 @@ fn turn_line(house: Household, turn: Turn) -> Text {
     :unclaimed => "UNCLAIMED"
   }
 
-  "[ ] {start_text(house, turn)}  {who} - {job_text(house, turn)}"
+  "  [ ] {start_text(house, turn)}  {who} - {job_text(house, turn)}"
 }
 
 // Names a turn away from its place in the list.
@@ -62,6 +62,31 @@ pub data Line { text: Text, turn: Turn? = none }
 
 // Returns the lines below the title.
 pub fn lines(house: Household, monday: Date) -> List<Line> {
+  // Each of the week's turns has one line, and no other turn has any.
+  claim every turn: Turn {
+    is_this_week = monday.day_number() <= turn.day < monday.day_number() + 7
+    result.count(line => line.turn == turn)
+      == if is_this_week and is_turn(house.chores, turn) { 1 } else { 0 }
+  }
+
+  var list = opening_lines(house, monday)
+  for offset in 0..7 {
+    invariant every turn: Turn {
+      is_done = monday.day_number() <= turn.day < monday.day_number() + offset
+      list.count(line => line.turn == turn)
+        == if is_done and is_turn(house.chores, turn) { 1 } else { 0 }
+    }
+
+    start_section(edit list, heading(Day.all[offset], monday))
+    list.append(day_lines(house, monday.day_number() + offset))
+  }
+
+  list
+}
+
+fn opening_lines(house: Household, monday: Date) -> List<Line> {
+  claim every line in result { line.turn is none }
+
   var list = List<Line>()
   away = trip_lines(house, monday)
   if not away.is_empty() { start_section(edit list, "Trips") }
@@ -70,15 +95,18 @@ pub fn lines(house: Household, monday: Date) -> List<Line> {
   unclaimed = house.chores_of(none)
   if not unclaimed.is_empty() { start_section(edit list, "Still unclaimed") }
   for id in unclaimed { list.push(Line { text: "  {house.chore(id).title()}" }) }
+  list
+}
 
-  for day in Day.all {
-    start_section(edit list, heading(day, monday))
-    turns = rota.turns_on(house, monday.day_number() + Int(day))
-    if turns.is_empty() { list.push(Line { text: "  Nothing to do" }) }
-    for turn in turns { list.push(Line { text: "  {turn_line(house, turn)}", turn }) }
+fn day_lines(house: Household, day: DayNumber) -> List<Line> {
+  claim every turn: Turn {
+    result.count(line => line.turn == turn)
+      == if turn.day == day and is_turn(house.chores, turn) { 1 } else { 0 }
   }
 
-  list
+  turns = rota.turns_on(house, day)
+  if turns.is_empty() { return [Line { text: "  Nothing to do" }] }
+  turns.map(turn => Line { text: turn_line(house, turn), turn })
 }
 
 fn start_section(edit list: List<Line>, name: Str) {
