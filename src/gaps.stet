@@ -65,6 +65,12 @@ fn lightest_taker(
 }
 
 pub fn accept(edit house: Household, proposals: [Proposal]) {
+  claim identical(house.owners, old house.owners)
+  claim every turn: Turn {
+    house.covers.get(turn) == (old house.covers).get(turn)
+      or any proposal in proposals { proposal.turn == turn }
+  }
+
   for proposal in proposals {
     taker = proposal.taker else continue
     house.cover(proposal.turn, taker) catch _ { panic("nothing changes while cover is proposed") }

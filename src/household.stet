@@ -206,6 +206,18 @@ pub spec fn ends_just_lapsed_covers(before: Household, after: Household) -> Bool
   }
 }
 
+// Every turn that the trip doesn't touch keeps its cover, and has the same people in for it.
+spec fn keeps_untouched_turns(before: Household, after: Household, trip: Trip) -> Bool {
+  every turn: Turn {
+    if before.chores.get(turn.chore) is some(chore)
+        and chore.jobs.get(turn.job) is some(job)
+        and not trip.touches(dates.job_span(job.schedule, turn.day)) {
+      after.covers.get(turn) == before.covers.get(turn)
+        and every id: PersonId { is_in_for(after, id, turn) == is_in_for(before, id, turn) }
+    }
+  }
+}
+
 // Every chore is as it was, apart from this person's ratings of it.
 spec fn keeps_all_but_ratings(before: Household, after: Household, person: PersonId) -> Bool {
   (every id, _ in after.chores { before.chores.has(id) }) and every id, chore in before.chores {
@@ -293,7 +305,7 @@ pub fn Household.add_trip(edit self, id: PersonId, trip: Trip) {
   claim @people.get(id) == Person { ..old @people[id], trips: old @people[id].trips + [trip] }
   claim keeps_other_people(old self, self, id)
   claim identical(@chores, old @chores) and identical(@owners, old @owners)
-  claim ends_just_lapsed_covers(old self, self)
+  claim ends_just_lapsed_covers(old self, self) and keeps_untouched_turns(old self, self, trip)
 
   @people[id].trips.push(trip)
   @covers.retain((turn, coverer) => may_cover(@people, @chores, @owners, turn, coverer))
@@ -309,6 +321,7 @@ pub fn Household.remove_trip(edit self, id: PersonId, at: Size) {
 
   claim keeps_other_people(old self, self, id)
   claim identical(@chores, old @chores) and identical(@owners, old @owners)
+  claim keeps_untouched_turns(old self, self, (old @people)[id].trips[at])
 
   // The person gets back their own turns that the trip made them miss, if they're now in. No other
   // cover ends.
