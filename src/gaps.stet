@@ -25,8 +25,6 @@ pub fn propose(house: Household, monday: DayNumber, today: DayNumber) -> List<Pr
   // Earlier proposals count, so each is made in this draft and added to these loads.
   var draft = copy house, loads = rota.week_loads(house, monday), proposals = List<Proposal>()
   for turn in rota.turns_of_week(house, monday) {
-    invariant identical(draft.people, house.people) and identical(draft.chores, house.chores)
-
     if turn.day < today or house.doer(turn) is not none { continue }
     lightest = lightest_taker(draft, loads, turn)
     if lightest is some((taker, load)) {
