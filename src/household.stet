@@ -145,6 +145,13 @@ pub fn Household.duty(self, turn: Turn) -> Duty {
 // Returns who will really do the turn.
 pub fn Household.doer(self, turn: Turn) -> PersonId? {
   claim if result is some(id) { is_in_for(self, id, turn) }
+  claim if @covers.has(turn) {
+    result == @covers.get(turn)
+  } else if @owners.get(turn.chore) is some(owner) and is_in_for(self, owner, turn) {
+    result == owner
+  } else {
+    result is none
+  }
 
   match @duty(turn) {
     :owner(id) | :cover(id) => id
