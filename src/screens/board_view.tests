@@ -1,5 +1,5 @@
 import ../fixtures {
-  is_double_booked, march_date, monday_chore, random_house, rated_house, sample_without,
+  is_double_booked, march_date, monday_chore, random_house, rated_house, sample_without, trip,
 }
 import ../sample
 import ./driver { Driver, down, left, right, up }
@@ -121,4 +121,10 @@ test "the board counts the turns that need cover this week and next" {
   expect user.press("").contains("5 turns need cover: 5 this week, 0 next")
   user.today = each(march_date(15), Date { year: 2027, month: 2, day: 28 })
   expect not user.press("").contains("cover")
+}
+
+test "a trip that ends in the week's first hour is counted" {
+  var house = rated_house([[3, 3]], [0, 0])
+  house.add_trip(house.people.keys()[0], trip(1, 0, 1, 1))
+  expect Driver(house).press("").contains("1 turn needs cover: 1 this week, 0 next")
 }
