@@ -1,7 +1,8 @@
 # Household Chore Lanes
 
 A chore board for a large household, on the terminal. It weighs each job by how its doer feels
-about it, finds trades that leave nobody worse off, and saves the week's list.
+about it, finds trades that leave nobody worse off, arranges cover for trips, and saves the week's
+list.
 
      Nanamma      735 ■■■      Thatha       600 ■■        Lakshmi     2430 ■■■■■■■■
      Ravi        1170 ■■■■     Padma        840 ■■■       Suresh      1395 ■■■■■
@@ -24,15 +25,28 @@ about it, finds trades that leave nobody worse off, and saves the week's list.
 | arrows | Go from lane to lane, and from job to job. |
 | `a`, `n`, `X` | Add, rename or remove a person. |
 | `h` | Give the hours when this lane's person is home. |
+| `o` | List this lane's person's trips. There, `a` adds one and `x` removes one. |
 | `c` | Add a chore. `p` and `s` add planning and shopping under it. |
 | `e`, `x` | Edit or remove the selected job. |
 | `r` | Rate the jobs behind a PIN, from 1 (enjoy it) to 5 (dread it). |
-| Space | Pick a chore up, and put it down in another lane. It skips anyone who'd be away. |
+| Space | Pick a chore up, and put it down in another lane. It skips anyone whose usual hours don't fit, and says how many turns a trip would make its taker miss. |
 | `t` | See helpful trades among two or three people, and make one. |
-| `w` | See the week's list. There, `s` saves it in the folder, as in `week-2027-01-04.txt`. |
+| `w` | See the week's list and loads. There, `s` saves the list in the folder, as in `week-2027-01-04.txt`. |
 | `?`, `q` | List the keys, or quit. |
 
 A person's load is the minutes a week of each job in their lane, times their own rating of it.
+
+A *turn* is one job on one date. If a trip keeps its owner from any of it, the week's list says
+`NEEDS COVER`, and the board counts those for this week and next. On the week's screen:
+
+| Key | What it does |
+|-|-|
+| arrows | Go from turn to turn, and from week to week. |
+| Enter | Choose who covers the turn, from everyone who's in. `!` marks an overlapping turn. There, `x` clears the cover, and so does choosing the owner. |
+| `f` | Propose cover for the week's turns that have nobody, from today on. Enter accepts it all. |
+
+The week's loads count the turns that each person will really do. Trips and covers don't change the
+lanes, the loads on the board or the trades that are suggested.
 
 A PIN keeps the family out of each other's ratings on the screen. The saved file isn't encrypted,
 and anyone who can divide can work a rating out from a load: at a glance if its lane has one job,
@@ -43,11 +57,21 @@ or else by moving a chore in or out.
 **Proved**
 - Everyone has a lane. Every chore is listed once: in its owner's lane, or in Unclaimed if it has no
   owner.
-- Nobody ever owns a chore unless they're home for every minute of it, with its planning and
-  shopping. Anyone who is home for all that can be given it. Left and right never carry a chore to
-  someone who'd be away.
+- Nobody ever owns a chore unless their usual hours include every minute of it, with its planning
+  and shopping. Anyone whose hours do can be given it. Left and right never carry a chore to someone
+  whose hours don't.
 - A load is exactly the sum above, over the jobs that its owner has rated, and it's flagged just
-  when that leaves a job out.
+  when that leaves a job out. A week's load is the same, over the turns that they'll really do.
+- A turn falls to its coverer, or else to its owner if they're in, or else to nobody. Whoever it
+  falls to is in for every minute of it. It's offered to just those who are in, in lane order.
+- Each of a week's turns has exactly one line in its list. What that line says is only tested.
+- Adding or removing a trip, or a cover, changes no owner, and no turn that it doesn't touch.
+- A move, a trade, a new trip, new hours, an edit, or removing a person or a job ends just the covers
+  whose turn is gone, or whose coverer is gone, out or now the owner. Removing a trip ends just the
+  covers of its person's own turns that it touched, if they're now in. Other changes end none,
+  apart from clearing or replacing one.
+- Cover is proposed only for a turn that has nobody, from today on, and only to someone who's in and
+  has rated it. That every such turn is tried, and who gets it, is only tested.
 - Each change to the household leaves the other people, chores, owners and ratings alone. A new name
   or new hours keep the PIN. New hours, a new time or a removal unclaim just the chores that they
   have to. An edit replaces its chore whole, so that it keeps that chore's ratings is only tested.
@@ -63,25 +87,32 @@ These proofs stop short of the screens: that a key asks for the right change, an
 loads are drawn as they were worked out, is only tested. They say nothing of a call that panics.
 
 **Checked on every trade,** before it's suggested and again when it's made: it's among two or three
-people, someone's load gets lighter, nobody's gets heavier, each taker is home for the chore, both
-sides have rated it, and nothing else changes. It's proved that no suggestion skips this check, and
-that the check passes no other trade. That it passes the helpful ones is only tested.
+people, someone's load on the board gets lighter, nobody's gets heavier, each taker's usual hours fit
+the chore, both sides have rated it, and no other chore, owner or person changes. It's proved that no
+suggestion skips this check, and that the check passes no other trade. That it passes the helpful
+ones is only tested.
 
 **Checked by the compiler** (package.stet): only the ratings screen can read a rating, with an
-unlocked PIN. No screen can ask what a chore weighs to someone, and only the board can ask for a
-load. That closes the direct ways to a rating, but it's no proof of secrecy.
+unlocked PIN. No screen can ask what a chore or a turn weighs to someone, and only the board and the
+week's screen can ask for a load. That closes the direct ways to a rating, but it's no proof of
+secrecy.
 
 **Only tested**
 - That nobody is shown another's ratings. Households of up to 20 people that differ only in those
   look the same in every lane and dialog, as long as their loads agree. A suggested trade looks the
   same however much it gains, but which trades are found, and their order, does depend on ratings.
+  So does the cover that `f` proposes.
 - That a PIN matches nothing else, and that the ratings screen closes when it's left alone, even
   while the program is suspended.
 - That the search finds each chore's best trade, which is compared with trying every way to share
   out six chores, with their planning and shopping, among four people.
 - That each form changes what it says and nothing more, which is compared with a plain model.
-- What the screens and the week's list show, including which jobs overlap.
+- What the screens and the week's list show, including which jobs overlap and how many covers ended.
+- The names on the week's list, the board's count, overlapping turns, who `f` chooses and how many
+  turns a taker would miss, which are compared with models that go minute by minute.
+- Reading and writing dates, and which day of the week each is.
+- That boards from earlier versions open with no trips or covers, and give the same list.
 - That damage to more than one byte is noticed, such as a file that's cut short.
 - Saving through power cuts, kills, Ctrl-Z, a closed terminal and a full disk, and keeping a second
   copy out.
-- The built program, with 20 people and 120 chores.
+- The built program, with 20 people, 120 chores and trips that last until the year 9999.
