@@ -1,12 +1,12 @@
 # Notes
 
 ## Open questions
-- **Does a taker "miss" a turn that someone else already covers?** Taken as yes. The warning before
-  a move or a trade counts every turn that their trips touch, so fewer may then read `NEEDS COVER`.
-- **Does the board's count include this week's days that have passed?** Taken as yes, so that it
-  agrees with the two weeks' lists. `f` starts from today, so it can leave some of them.
-- **Should an earlier week be kept as it was?** Taken as no. A change of hours or times ends the
-  covers that no longer fit, even past ones, and the screen counts those too.
+- **What should `u` do when one of a trade's chores has since been removed?** Taken as nothing, and
+  it says why. Sending the others back would leave the trade half undone.
+- **Does a chore go back if it has since become unclaimed,** because its taker was removed or is no
+  longer home for it? Taken as yes. The removal, or the new hours or times, stay as they are.
+- **Does a cover come back if the trip that it was chosen for has since been removed?** Taken as
+  yes, since the move ended it. Without the move, removing the trip would have ended it.
 
 ## Rules that must always hold
 1. Every chore is in exactly one lane: its one owner's, or Unclaimed.
@@ -22,9 +22,11 @@
    from before there were checksums are the exception.
 9. Every turn is on its week's list exactly once: with one person, or visibly with nobody.
 10. A trip or a cover never changes who owns a chore, or any turn that it doesn't touch.
+11. Straight after a move or a trade, `u` gives the same lanes, loads and week's lists as before it.
+12. A trade is never half undone.
 
 ## Other rules
-- Loads are exact and public, the week's too. Acting for someone needs no PIN, and has no undo.
+- Loads are exact and public, the week's too. Acting for someone needs no PIN, and nor does `u`.
 - Planning and shopping have their own times and ratings, but change lanes with their chore.
 - One person may be given two jobs or turns at the same time by hand. That's marked with `!`.
 - Every job has days, a start and a length of up to a day. It may run past midnight, and from Sunday
@@ -44,10 +46,11 @@
 - A trip runs from a date and whole hour until a later one, when its person is back. Its dates need
   their years. Trips may overlap, or be past. Removing one asks first.
 - A trip changes no lane, no load on the board and no choice of trades. Before a move or a trade,
-  the screen says how many of the chore's turns, from today on, its taker would miss, if any.
+  the screen says how many of the chore's turns, from today on, its taker would miss, if any. That
+  counts turns that are covered.
 - A turn whose owner isn't in, and that has no cover, reads `NEEDS COVER`. The board counts those
-  for this week and next, if there are any. An unclaimed chore's turn reads `UNCLAIMED`, and isn't
-  counted.
+  for this week, with its past days, and next, if there are any. An unclaimed chore's turn reads
+  `UNCLAIMED`, and isn't counted.
 - Any turn can be covered by anyone who's in for it. They're offered in lane order, with `!` if a
   turn that they'll really do overlaps it. Choosing the owner clears the cover.
 - A week's load is the turns that someone will really do that week, by their own ratings.
@@ -57,7 +60,16 @@
 - A cover stays when its chore changes lanes, or its job changes its name or time. It ends if the
   coverer becomes the owner, is removed or is no longer in, or if its turn no longer exists.
 - Removing a trip ends the covers of its person's own turns that it touched, if they're now in.
-- The screen says how many covers a change ended, if any.
+- The screen says how many covers a change ended, if any. Past covers end like any others.
+- `u` undoes the last move or trade since the board was opened, once, and without asking. Whatever
+  else was done since stays done. Putting a chore down in its own lane, or back with Escape, isn't a
+  move. `u` does nothing while a chore is being carried.
+- `u` says why and changes nothing if a chore that it would send back has been removed, or the person
+  who had it has been removed or is no longer home for it by their usual hours. It works again once
+  the hours or times fit. A trip doesn't stop it.
+- An undo brings back each cover that the move or trade ended, unless its turn is gone or now has
+  another cover, or its coverer is gone or no longer in. Like a move, it ends the covers of whoever
+  becomes the owner. Those are counted on the screen, however many others come back.
 - A PIN has at least four characters. Anyone can replace one that's forgotten, which erases that
   person's ratings. The ratings screen closes when its cursor hasn't moved for two minutes, which
   counts any time that the program was suspended.
