@@ -120,6 +120,7 @@ fn App.board_keys(edit self, today: Date) {
   if ui.is_pressed(:up) { @board.move_down(-1) }
   if ui.is_pressed(:down) { @board.move_down(1) }
   if ui.is_pressed(:char(' '), help: "move") { @board.pick_up() }
+  if ui.is_pressed(:char('u')) { @board.undo() }
   if ui.is_pressed(:char('c'), help: "chore") { @dialog = :job(JobForm(:new_chore, @board)) }
   if ui.is_pressed(:char('a')) { @dialog = :name(NameForm(none, @board)) }
   if @board.current_lane().owner is some(person) { @person_keys(person) }

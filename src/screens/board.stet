@@ -6,6 +6,7 @@ import ../household { Household, Lane }
 import ../people { PersonId }
 import ../schedule_text
 import ../trips
+import ../undo { Obstacle, Placing, Undo }
 import ../week { Hour }
 
 // One job in a lane. `job` is its position in its chore.
@@ -42,6 +43,8 @@ pub data Board {
   row: Size = 0,
   // A chore that has been picked up keeps its owner until it's put down.
   carried: ChoreId? = none,
+  // The last move, until it's undone.
+  last_move: Undo? = none,
   // What came of the last key.
   notice: Text = "",
 }
@@ -108,13 +111,47 @@ pub fn Board.put_back(edit self) {
 
 pub fn Board.put_down(edit self) {
   chore = @carried else return
-  if @current_lane().owner is some(person) {
+  taker = @current_lane().owner
+  if taker == @house.owners.get(chore) { return @put_back() }
+
+  @last_move = Undo([chore], @house)
+  if taker is some(person) {
     @house.give(chore, person) catch _ { panic("a chore is carried only to someone who's home") }
   } else {
     @house.unclaim(chore)
   }
 
   @put_back()
+}
+
+// An undo that's refused is kept, since what's in its way may yet be changed.
+pub fn Board.undo(edit self) {
+  last = @last_move else {
+    @notice = "There's nothing to undo: no move or trade since the last undo or restart."
+    return
+  }
+
+  @house = last.outcome(@house) catch obstacle {
+    @notice = "Can't undo: {@obstacle_text(obstacle)}."
+    return
+  }
+
+  @notice = "Undone: {@placings_text(last.origins)}."
+  @last_move = none
+  @move_down(0)
+}
+
+fn Board.obstacle_text(self, obstacle: Obstacle) -> Text {
+  match obstacle {
+    :chore_removed => "a chore that would go back has been removed"
+    :owner_removed(id) => "the person who had {chore_name(@house, id)} has been removed"
+    :owner_away(id, owner, hour) =>
+      "{@lane_name(owner)} is away {week.hour_text(hour)}, and would miss {chore_name(@house, id)}"
+  }
+}
+
+fn Board.placings_text(self, placings: [Placing]) -> Text {
+  placings.map(each => "{chore_name(@house, each.chore)} to {@lane_name(each.owner)}").join(", ")
 }
 
 // Replaces the card's chore and selects the card, which may now be unclaimed.

@@ -3,9 +3,10 @@ import tasks
 import time { Date }
 import extra/term_ui as ui
 import extra/tui
-import ../fixtures { march_date, named }
+import ../fixtures { march_date, named, turn_of }
 import ../household { Household }
 import ./app { App }
+import ./board { Card }
 
 pub const up = "\x1b[A"
 pub const down = "\x1b[B"
@@ -40,6 +41,23 @@ pub fn Driver.read(edit self, keys: Str) -> Text {
 }
 
 pub fn Driver.go_to_lane(edit self, name: Str) { @state.board.select_lane(named(@house(), name)) }
+
+pub fn Driver.go_to_job(edit self, title: Str) {
+  turn = turn_of(@house(), title, 1)
+  @state.board.select(Card { chore: turn.chore, job: turn.job })
+}
+
+// Carries a chore to the lane that has this name, and returns what's then on the screen.
+pub fn Driver.carry(edit self, title: Str, lane: Str) -> Text {
+  @go_to_job(title)
+  _ = @press(" ")
+  for _ in @house().lanes() {
+    if @state.board.lane_name(@state.board.current_lane().owner) == lane { return @read(" ") }
+    _ = @press(right)
+  }
+
+  panic("the chore can't go to that lane")
+}
 
 // On the week's screen, this goes down to the next turn whose line has this text.
 pub fn Driver.down_to(edit self, text: Str) {

@@ -2,7 +2,7 @@
 import extra/term_ui as ui
 import ./styles
 
-const keys: [(Str, Str); 13] = [
+const keys: [(Str, Str); 14] = [
   ("arrows", "go from lane to lane, and from job to job"),
   ("space", "pick a chore up, and put it down in another lane"),
   ("c", "add a chore"),
@@ -14,6 +14,7 @@ const keys: [(Str, Str); 13] = [
   ("r", "rate the jobs in private, as this lane's person"),
   ("n  X", "rename or remove this lane's person"),
   ("t", "find trades that leave nobody worse off"),
+  ("u", "undo the last move or trade"),
   ("w", "see the week's list, arrange cover, and save it"),
   ("q", "quit (every change is saved as it's made)"),
 ]

@@ -1,4 +1,4 @@
-// Asks before a job, a person or a trip is removed, since there's no undo.
+// Asks before a job, a person or a trip is removed, since that can't be undone.
 import extra/term_ui as ui
 import ../people { PersonId }
 import ./board { Board, Card }
