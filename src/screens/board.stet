@@ -43,7 +43,7 @@ pub data Board {
   row: Size = 0,
   // A chore that has been picked up keeps its owner until it's put down.
   carried: ChoreId? = none,
-  // The last move, until it's undone.
+  // The last move or trade, until it's undone.
   last_move: Undo? = none,
   // What came of the last key.
   notice: Text = "",
@@ -150,7 +150,7 @@ fn Board.obstacle_text(self, obstacle: Obstacle) -> Text {
   }
 }
 
-fn Board.placings_text(self, placings: [Placing]) -> Text {
+pub fn Board.placings_text(self, placings: [Placing]) -> Text {
   placings.map(each => "{chore_name(@house, each.chore)} to {@lane_name(each.owner)}").join(", ")
 }
 

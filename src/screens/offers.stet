@@ -7,6 +7,7 @@ import ../household { Household }
 import ../people { PersonId }
 import ../search
 import ../trades { Trade }
+import ../undo { Placing, Undo }
 import ./board { Board, chore_name, missed_turns }
 import ./styles
 
@@ -46,12 +47,11 @@ fn outcome(trade: Trade, house: Household) -> Household {
 }
 
 fn make_trade(trade: Trade, edit state: Board) {
+  state.last_move = Undo(trade.handovers.map(each => each.chore), state.house)
   state.house = outcome(trade, state.house)
   state.move_down(0)
-  moves = trade.handovers.map(
-    each => "{chore_name(state.house, each.chore)} to {state.lane_name(each.to)}"
-  )
-  state.notice = "Traded: {moves.join(", ")}."
+  placings = trade.handovers.map(each => Placing { chore: each.chore, owner: each.to })
+  state.notice = "Traded: {state.placings_text(placings)}."
 }
 
 fn Offers.show_offer(self, at: Size, house: Household, today: Date) {

@@ -1,6 +1,7 @@
 // What `u` does, straight after a move or a trade and after other changes.
-import ../fixtures { named }
+import ../fixtures { monday_chore, named }
 import ../sample
+import ../search
 import ./driver { Driver, clear_field, down, escape, go_away, right }
 
 fn has_all(screen: Str, parts: [Str]) -> Bool { parts.all(part => screen.contains(part)) }
@@ -107,4 +108,44 @@ test "a trip doesn't keep a chore from going back, and its turns then need cover
   user.go_to_lane("Lakshmi")
   expect user.read(go_away).contains("7 turns need cover")
   expect has_all(user.read("u"), ["Undone: Cook dinner to Lakshmi.", "16 turns need cover"])
+}
+
+test "u undoes a whole trade, which is then suggested again" {
+  var user = Driver(sample.family())
+  offers = user.read("t")
+  expect has_all(user.read("\r"), ["Lakshmi 1450", "Ravi 1000", "Suresh 870"])
+  screen = user.read("u")
+  expect screen.contains("Undone: Cook dinner to Lakshmi, Wash dishes to Ravi, Laundry to Suresh.")
+  expect has_all(screen, ["Lakshmi 2430", "Ravi 1170", "Suresh 1395"])
+  expect user.read("t") == offers and offers.contains("1 of 9")
+  expect search.suggest(user.house()) == search.suggest(sample.family())
+}
+
+test "a trade takes a move's place as the thing to undo, and a move a trade's" {
+  var user = dinner_with_ravi()
+  _ = user.press("t\ru")
+  expect user.house() == dinner_with_ravi().house()
+  expect_refusal(edit user, "There's nothing to undo")
+
+  _ = user.press("t\r")
+  traded = user.house()
+  _ = user.carry("Bathrooms", "Thatha")
+  expect user.read("u").contains("Undone: Bathrooms to Unclaimed.") and user.house() == traded
+  expect_refusal(edit user, "There's nothing to undo")
+}
+
+test "if any chore of a trade can't go back, none does" {
+  (title, owner) = each(("Cook dinner", "Lakshmi"), ("Wash dishes", "Ravi"), ("Laundry", "Suresh"))
+  keys = each("xy", "Xy", "hdd\r")
+  var user = Driver(sample.family())
+  _ = user.press("t\r")
+  if keys == "xy" { user.go_to_job(title) } else { user.go_to_lane(owner) }
+  _ = user.press(keys)
+  expect_refusal(edit user, "Can't undo: ")
+}
+
+test "an undo says which of two chores with the same name is meant" {
+  var user = dinner_with_ravi()
+  _ = user.state.board.house.add_chore(monday_chore("Cook dinner", 9))
+  expect user.read("u").contains("Undone: Cook dinner (Daily 19:00) to Lakshmi.")
 }
