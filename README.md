@@ -31,7 +31,7 @@ list.
 | `r` | Rate the jobs behind a PIN, from 1 (enjoy it) to 5 (dread it). |
 | Space | Pick a chore up, and put it down in another lane. It skips anyone whose usual hours don't fit, and says how many turns a trip would make its taker miss. |
 | `t` | See helpful trades among two or three people, and make one. |
-| `u` | Undo the last move or trade. There's one step, which a restart forgets. Whatever else was done since stays done. |
+| `u` | Undo the last move or trade, and bring back the covers that it ended. There's one step, which a restart forgets. Whatever else was done since stays done. |
 | `w` | See the week's list and loads. There, `s` saves the list in the folder, as in `week-2027-01-04.txt`. |
 | `?`, `q` | List the keys, or quit. |
 

@@ -160,7 +160,7 @@ pub fn Household.doer(self, turn: Turn) -> PersonId? {
 }
 
 // This takes the household's parts, since it's asked partway through a change.
-fn may_cover(
+pub fn may_cover(
   members: Map<PersonId, Person>,
   all_chores: Map<ChoreId, Chore>,
   owners: Map<ChoreId, PersonId>,
@@ -459,14 +459,23 @@ pub fn Household.remove_job(edit self, id: ChoreId, at: Size) {
     }
   }
 
+  @covers = covers_without_job(@covers, id, at)
+  _ = @chores[id].jobs.remove(at)
+}
+
+pub fn covers_without_job(
+  covers: Map<Turn, PersonId>,
+  id: ChoreId,
+  at: Size,
+) -> Map<Turn, PersonId> {
   var kept = Map<Turn, PersonId>()
-  for turn, coverer in @covers {
+  for turn, coverer in covers {
     invariant every moved: Turn {
       if moved.chore != id or moved.job < at {
-        kept.get(moved) == if _rest.has(moved) { none } else { @covers.get(moved) }
-      } else if moved.job < @chores[id].jobs.size {
-        was = Turn { ..moved, job: moved.job + 1 }
-        kept.get(moved) == if _rest.has(was) { none } else { @covers.get(was) }
+        kept.get(moved) == if _rest.has(moved) { none } else { covers.get(moved) }
+      } else if Size.of(moved.job + 1) is some(job) {
+        was = Turn { ..moved, job }
+        kept.get(moved) == if _rest.has(was) { none } else { covers.get(was) }
       } else {
         not kept.has(moved)
       }
@@ -479,8 +488,7 @@ pub fn Household.remove_job(edit self, id: ChoreId, at: Size) {
     }
   }
 
-  @covers = kept
-  _ = @chores[id].jobs.remove(at)
+  kept
 }
 
 pub fn Household.remove_chore(edit self, id: ChoreId) {

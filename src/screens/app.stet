@@ -65,6 +65,9 @@ pub fn App.show(edit self, today: Date) {
     ui.text(@board.notice, style: styles.warning)
   }
 
+  // An undo can both end covers and bring others back, so it counts for itself.
+  if @board.carried is none and ui.is_pressed(:char('u')) { @board.undo() }
+
   covers_before = @board.house.covers.size
   if ui.is_pressed(:left) { @board.move_right(-1) }
   if ui.is_pressed(:right) { @board.move_right(1) }
@@ -72,7 +75,7 @@ pub fn App.show(edit self, today: Date) {
   if @dialog is none { ui.key_help() } else { ui.label("") }
   @show_dialog(today)
 
-  // No change both begins a cover and ends one, so this counts them, whichever screen made it.
+  // No other change both begins a cover and ends one, so this counts them for every screen.
   @board.report_ended_covers(covers_before - @board.house.covers.size)
 }
 
@@ -120,7 +123,6 @@ fn App.board_keys(edit self, today: Date) {
   if ui.is_pressed(:up) { @board.move_down(-1) }
   if ui.is_pressed(:down) { @board.move_down(1) }
   if ui.is_pressed(:char(' '), help: "move") { @board.pick_up() }
-  if ui.is_pressed(:char('u')) { @board.undo() }
   if ui.is_pressed(:char('c'), help: "chore") { @dialog = :job(JobForm(:new_chore, @board)) }
   if ui.is_pressed(:char('a')) { @dialog = :name(NameForm(none, @board)) }
   if @board.current_lane().owner is some(person) { @person_keys(person) }

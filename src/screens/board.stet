@@ -114,13 +114,14 @@ pub fn Board.put_down(edit self) {
   taker = @current_lane().owner
   if taker == @house.owners.get(chore) { return @put_back() }
 
-  @last_move = Undo([chore], @house)
+  before = @house
   if taker is some(person) {
     @house.give(chore, person) catch _ { panic("a chore is carried only to someone who's home") }
   } else {
     @house.unclaim(chore)
   }
 
+  @last_move = Undo([chore], before, @house)
   @put_back()
 }
 
@@ -131,13 +132,14 @@ pub fn Board.undo(edit self) {
     return
   }
 
-  @house = last.outcome(@house) catch obstacle {
+  after = last.outcome(@house) catch obstacle {
     @notice = "Can't undo: {@obstacle_text(obstacle)}."
     return
   }
 
   @notice = "Undone: {@placings_text(last.origins)}."
-  @last_move = none
+  @report_ended_covers(@house.covers.count((turn, _) => not after.covers.has(turn)))
+  (@house, @last_move) = (after, none)
   @move_down(0)
 }
 
@@ -166,6 +168,13 @@ pub fn Board.update_chore(edit self, card: Card, take chore: Chore) {
 
   @house.update_chore(card.chore, chore)
   @select(card)
+}
+
+// Removes some planning or shopping, and selects the job above it.
+pub fn Board.remove_job(edit self, card: Card) {
+  @house.remove_job(card.chore, card.job)
+  if edit @last_move is some(last) { last.remove_job(card.chore, card.job) }
+  @select(Card { ..card, job: card.job - 1 })
 }
 
 pub fn Board.report_ended_covers(edit self, count: Int) {

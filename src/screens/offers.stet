@@ -47,8 +47,9 @@ fn outcome(trade: Trade, house: Household) -> Household {
 }
 
 fn make_trade(trade: Trade, edit state: Board) {
-  state.last_move = Undo(trade.handovers.map(each => each.chore), state.house)
-  state.house = outcome(trade, state.house)
+  after = outcome(trade, state.house)
+  state.last_move = Undo(trade.handovers.map(each => each.chore), state.house, after)
+  state.house = after
   state.move_down(0)
   placings = trade.handovers.map(each => Placing { chore: each.chore, owner: each.to })
   state.notice = "Traded: {state.placings_text(placings)}."

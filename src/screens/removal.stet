@@ -49,9 +49,6 @@ fn Removal.carry_out(self, edit state: Board) {
       state.house.remove_chore(card.chore)
       state.move_down(0)
     }
-    :job(card) => {
-      state.house.remove_job(card.chore, card.job)
-      state.select(Card { ..card, job: card.job - 1 })
-    }
+    :job(card) => state.remove_job(card)
   }
 }

@@ -1,5 +1,6 @@
 // What `u` does, straight after a move or a trade and after other changes.
-import ../fixtures { monday_chore, named }
+import ../fixtures { listed, monday_chore, named, sample_without, trip, turn_of }
+import ../household { Household }
 import ../sample
 import ../search
 import ./driver { Driver, clear_field, down, escape, go_away, right }
@@ -148,4 +149,110 @@ test "an undo says which of two chores with the same name is meant" {
   var user = dinner_with_ravi()
   _ = user.state.board.house.add_chore(monday_chore("Cook dinner", 9))
   expect user.read("u").contains("Undone: Cook dinner (Daily 19:00) to Lakshmi.")
+}
+
+fn Driver.cover(edit self, title: Str, day: Int, name: Str) {
+  house = @house()
+  @state.board.house.cover(turn_of(house, title, day), named(house, name))
+}
+
+fn Driver.covers(self) -> List<Text> { listed(@house(), 8, "(cover)") }
+
+// Friday's dinner is the week's 49th turn. `row` is its coverer's place among those who are in.
+fn Driver.choose_fridays_cook(edit self, row: Int) {
+  _ = @press("w{right}{down.repeat(48)}\r{down.repeat(row)}\r{escape}")
+}
+
+const ravi_cooks = "Fri 19:00  Ravi (cover) - Cook dinner (50 min)"
+
+test "the cover that a move ended comes back" {
+  var user = Driver(sample.family())
+  user.choose_fridays_cook(3)
+  expect user.carry("Cook dinner", "Ravi").contains("1 cover ended.") and user.covers().is_empty()
+  expect not user.read("u").contains("ended")
+  expect user.covers() == [ravi_cooks]
+  expect has_all(user.read("w{right}"), ["Ravi 1270", "Lakshmi 2280"])
+}
+
+test "so do the covers that a trade ended" {
+  var user = Driver(sample.family())
+  user.cover("Wash dishes", 9, "Lakshmi")
+  user.cover("Wash dishes", 10, "Suresh")
+  user.cover("Cook dinner", 12, "Ravi")
+  user.cover("Cook dinner", 13, "Suresh")
+  before = user.house()
+  expect user.read("t\r").contains("2 covers ended.")
+  _ = user.press("u")
+  expect user.house() == before
+}
+
+test "a new name, a rating and a cover all outlast an undo" {
+  var user = dinner_with_ravi()
+  user.go_to_lane("Lakshmi")
+  _ = user.press("n{clear_field}Amma\r{right}r1234\r{down.repeat(11)}1{escape}")
+  user.choose_fridays_cook(5)
+  expect has_all(user.read("u"), ["Undone: Cook dinner to Amma.", "Amma 2430", "Ravi 330"])
+  expect user.covers() == ["Fri 19:00  Ananya (cover) - Cook dinner (50 min)"]
+}
+
+// Ravi's covers of Friday's dinner, Saturday's menu and Sunday's shopping end as he takes the
+// chore.
+fn three_ended_covers(house: Household = sample.family()) -> Driver {
+  var user = Driver(house)
+  for (title, day) in [("Cook dinner", 12), ("Menu", 13), ("Veg", 14)] {
+    user.cover(title, day, "Ravi")
+  }
+
+  expect user.carry("Cook dinner", "Ravi").contains("3 covers ended.")
+  user
+}
+
+const ravi_plans = "Sat 17:00  Ravi (cover) - Plan: Menu, for Cook dinner (20 min)"
+const ravi_shops = "Sun 08:00  Ravi (cover) - Buy: Veg, for Cook dinner (60 min)"
+
+test "a cover that comes back doesn't replace one that was chosen since" {
+  var user = three_ended_covers()
+  user.cover("Cook dinner", 12, "Ananya")
+  _ = user.press("u")
+  expect user.covers()
+    == ["Fri 19:00  Ananya (cover) - Cook dinner (50 min)", ravi_plans, ravi_shops]
+}
+
+test "the returning owner keeps the turn that they were covering, and that cover is counted" {
+  var user = three_ended_covers()
+  user.cover("Cook dinner", each(11, 12), "Lakshmi")
+  [covered] = user.house().covers.keys() else panic("there's one cover")
+  expect user.read("u").contains("Undone: Cook dinner to Lakshmi. 1 cover ended.")
+  expect user.house().duty(covered) == :owner(named(user.house(), "Lakshmi"))
+}
+
+test "a cover doesn't come back if its coverer is gone or out, or its turn is gone" {
+  var user = three_ended_covers()
+  match each(0..4) {
+    0 => user.state.board.house.add_trip(named(user.house(), "Ravi"), trip(12, 19, 12, 20))
+    1 => _ = user.press("h{down.repeat(4)}{right.repeat(19)}a\r")
+    2 => _ = user.press("e\r{clear_field}mon-thu\r\r\r")
+    else => {
+      expect user.read("Xyu").contains("Undone") and user.covers().is_empty()
+      return
+    }
+  }
+
+  expect user.read("u").contains("Undone") and user.covers() == [ravi_plans, ravi_shops]
+}
+
+test "a cover comes back to its own job, after another is removed or takes a removed one's place" {
+  var user = three_ended_covers()
+  (title, days, kept) = each(("Menu", "sat", ravi_shops), ("Veg", "sun", ravi_plans))
+  user.go_to_job(title)
+  _ = user.press("xypSpices\r{days}\r20\r10\ru")
+  expect user.covers() == [ravi_cooks, kept]
+}
+
+test "a cover comes back though the trip that it was chosen for has been removed" {
+  var user = three_ended_covers(sample_without("Lakshmi"))
+  user.go_to_lane("Lakshmi")
+  expect user.read("oxy").contains("Removed Lakshmi's trip.")
+  _ = user.press("u")
+  expect user.covers() == [ravi_cooks, ravi_plans, ravi_shops]
 }
