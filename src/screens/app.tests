@@ -14,7 +14,7 @@ const gestures: List<Text> = [
   "\x1b[A", "\x1b[B", "\x1b[C", "\x1b[D", "\x1b", "\r", "\t", " ", "?", "e", "h", "r", "t", "w",
   "n", " \x1b[C ", " \x1b[D ", "xy", "Xy", "t\r", "aLatha\r", "hd\r", "ha\r",
   "cMilk\rsun\r23:30\r60\r", "sOkra\rmon\r1\r30\r", "pMenu\rtue\r2\r5\r", "e\r\r\x152\r\r",
-  "r1234\r1234\r513\x1b", "o", "oxy", "w\r\r", "w\rx", "wf\r",
+  "r1234\r1234\r513\x1b", "o", "oxy", "w\r\r", "w\rx", "wf\r", "u",
 ] + [go_away]
 
 test "whatever is pressed, each chore is in one lane, and the household can be saved" (

@@ -2,13 +2,14 @@
 // claims in household.stet can't see a form that passes the wrong chore, or leaves part of one out.
 import random
 import ../chores { Kind }
-import ../fixtures { march, pin_of, random_house, trip }
+import ../fixtures { march, march_date, pin_of, random_house, trip }
 import ../household { Household }
 import ../people { PersonId }
 import ../rota
 import ../search
 import ../trips { Trip }
 import ../week { Day, HomeHours, Schedule }
+import ../week_list
 import ./board { Card }
 import ./driver { Driver, clear_field, down, escape, right }
 
@@ -27,9 +28,13 @@ data ModelJob {
   ratings: Map<PersonId, Int> = Map(),
   // These go by the day of March 2027.
   covers: Map<Int, PersonId> = Map(),
+  ended_by_last_move: Map<Int, PersonId> = Map(),
 }
 
-data ModelChore { jobs: List<ModelJob>, owner: PersonId? = none }
+data ModelLane { owner: PersonId? }
+
+// A chore has `came_from` if the last move or trade moved it.
+data ModelChore { jobs: List<ModelJob>, owner: PersonId? = none, came_from: ModelLane? = none }
 data Model { people: List<ModelPerson>, chores: List<ModelChore> }
 
 const new_pin = "9999"
@@ -117,6 +122,36 @@ fn Model.erase_ratings(edit self, id: PersonId) {
   }
 }
 
+fn Model.without_last_move(self) -> Model {
+  var model = copy self
+  for edit chore in model.chores {
+    chore.came_from = none
+    for edit job in chore.jobs { job.ended_by_last_move.clear() }
+  }
+
+  model
+}
+
+// Returns the model after an undo, or none if any of the chores that were moved can't go back.
+fn Model.undone(self, moved_count: Int) -> Model? {
+  if moved_count == 0 or @chores.count(chore => chore.came_from is not none) < moved_count {
+    return none
+  }
+
+  var model = copy self
+  for edit chore in model.chores {
+    chore.owner = (chore.came_from else continue).owner
+    is_home = @people.any(person => chore.owner == person.id and person.is_home_for(chore))
+    if chore.owner is not none and not is_home { return none }
+    for edit job in chore.jobs {
+      for day, id in job.ended_by_last_move { _ = job.covers.get_or_insert(day, id) }
+    }
+  }
+
+  model.end_lapsed_covers()
+  model.without_last_move()
+}
+
 type Family {
   user: Driver,
   model: Model,
@@ -124,6 +159,8 @@ type Family {
   dice: random.Rng,
   // What the screens have shown in this step.
   seen: Text = "",
+  // How many chores the last move or trade moved, until it's undone.
+  moved_count: Int = 0,
 }
 
 fn Family.press(edit self, keys: Str) { @seen.add(" {@user.read(keys)}") }
@@ -275,7 +312,7 @@ fn Family.edit_job(edit self) {
   @press("e")
   typed = @type_job(@model.chores[chore].jobs[job].kind)
   edit changed = @model.chores[chore].jobs[job]
-  changed = ModelJob { ..typed, ratings: changed.ratings, covers: changed.covers }
+  changed = ModelJob { ..changed, title: typed.title, schedule: typed.schedule }
 }
 
 fn Family.remove_job(edit self) {
@@ -284,13 +321,29 @@ fn Family.remove_job(edit self) {
   if job == 0 { _ = @model.chores.remove(chore) } else { _ = @model.chores[chore].jobs.remove(job) }
 }
 
+// Takes the position of each chore that changes lanes, and its new owner.
+fn Family.note_move(edit self, moves: [(Int, PersonId?)]) {
+  (@model, @moved_count) = (@model.without_last_move(), moves.size)
+  for (at, taker) in moves {
+    edit chore = @model.chores[at]
+    chore.came_from = ModelLane { owner: chore.owner }
+    chore.owner = taker
+    for edit job in chore.jobs {
+      for day, id in job.covers {
+        if taker == id { job.ended_by_last_move[day] = id }
+      }
+    }
+  }
+}
+
 // The chore goes to the next person who's home for it, or else wraps around to Unclaimed.
 fn Family.carry_right(edit self) {
   (at, _) = @go_to_job()
   @press(" {right} ")
-  edit chore = @model.chores[at]
+  chore = @model.chores[at]
   next = (@model.people.find_where(person => chore.owner == person.id) else -1) + 1
-  chore.owner = @model.people[next..].first_where(person => person.is_home_for(chore))?.id
+  taker = @model.people[next..].first_where(person => person.is_home_for(chore))?.id
+  if taker != chore.owner { @note_move([(at, taker)]) }
 }
 
 // search.tests judges the trades themselves. This sees that the one that's chosen is made.
@@ -300,18 +353,35 @@ fn Family.trade(edit self) {
   if suggested.is_empty() { return }
   chosen = @dice.below(suggested.size)
   @press("t{down.repeat(chosen)}\r")
-  for handover in suggested[chosen].handovers {
-    at = house.chores.keys().find(handover.chore) else panic("no such chore")
-    @model.chores[at].owner = handover.to
+  @note_move(suggested[chosen].handovers.map(handover => {
+    (house.chores.keys().find(handover.chore) else panic("no such chore"), some(handover.to))
+  }))
+}
+
+fn Family.undo(edit self) {
+  @press("u")
+  undone = @model.undone(@moved_count) else {
+    expect @seen.contains(if @moved_count == 0 { "nothing to undo" } else { "Can't undo: " })
+    return
   }
+
+  var ended = 0
+  for at, chore in @model.chores {
+    ended += chore.jobs.sum(job => job.covers.count((_, id) => undone.chores[at].owner == id))
+  }
+
+  expect @seen.contains("Undone: ") and @seen.contains(" ended.") == (ended > 0)
+  expect ended == 0 or @seen.contains(" {ended.with_noun("cover", "covers")} ended.")
+  (@model, @moved_count) = (undone, 0)
 }
 
 fn Family.back_out(edit self) {
   _ = @go_to_job()
-  for keys in ["e1\r", "p1\r", "s1\r", "c1\r", "a1", "x", " {right}", "t", "w", "?"] {
+  for keys in ["e1\r", "p1\r", "s1\r", "c1\r", "a1", "x", " {right}", " u", "t", "w", "?"] {
     @press("{keys}{escape}")
   }
 
+  @press("  ")
   for keys in ["w\r{down}", "wf"] { @press("{keys}{escape}{escape}") }
   _ = @go_to_person()
   for keys in ["n1", "hd", "X", "oa1\r", "ox", "r0000\r1", "r\x12{new_pin}\r"] {
@@ -322,7 +392,7 @@ fn Family.back_out(edit self) {
 fn Family.take_a_step(edit self) {
   if @model.people.is_empty() { return @add_person() }
   if @model.chores.is_empty() { return @add_chore() }
-  match @dice.below(21) {
+  match @dice.below(23) {
     0 => @add_person()
     1 => @rename()
     2 => @toggle_a_day()
@@ -339,6 +409,7 @@ fn Family.take_a_step(edit self) {
     13 | 14 | 15 => @add_trip()
     16 => @remove_trip()
     17 | 18 => @cover()
+    19 | 20 => @undo()
     else => @carry_right()
   }
 }
@@ -356,25 +427,67 @@ fn house_with_covers(seed: u64) -> Household {
   house
 }
 
-test "each change does what its screen says, and leaves everything else alone" (seed: u64) {
+fn Family.new(seed: u64) -> Family {
   house = house_with_covers(seed)
   ids = house.people.keys()
-  var family = Family {
-    user: Driver(house),
-    model: Model.of(house, ids),
-    ids,
-    dice: random.new(seed),
+  Family { user: Driver(house), model: Model.of(house, ids), ids, dice: random.new(seed) }
+}
+
+fn Family.check(edit self, step: fn(edit Family)) {
+  covers_before = @model.cover_count()
+  @seen.clear()
+  step(edit self)
+  @model.unclaim_missed()
+  @model.end_lapsed_covers()
+  expect @user.state.dialog is none
+  expect Model.of(@user.house(), @ids) == @model.without_last_move()
+  ended = covers_before - @model.cover_count()
+  expect ended <= 0 or @seen.contains(" {ended.with_noun("cover", "covers")} ended.")
+}
+
+test "each change does what its screen says, and leaves everything else alone" (seed: u64) {
+  var family = Family(seed)
+  for _ in 0..30 { family.check((edit it) => it.take_a_step()) }
+}
+
+// The taker covers all that they can of one chore, so that there's much to bring back.
+fn Family.cover_and_carry(edit self) {
+  (at, _) = @go_to_job()
+  _ = @user.press(" {right}")
+  edit board = @user.state.board
+  taker = board.current_lane().owner
+  if taker is some(id) {
+    for turn in rota.turns_of_week(board.house, march(8)) {
+      if turn.chore == board.carried { board.house.cover(turn, id) }
+    }
+
+    @model = Model.of(board.house, @ids)
   }
 
-  for _ in 0..30 {
-    covers_before = family.model.cover_count()
-    family.seen.clear()
-    family.take_a_step()
-    family.model.unclaim_missed()
-    family.model.end_lapsed_covers()
-    expect family.user.state.dialog is none
-    expect Model.of(family.user.house(), family.ids) == family.model
-    ended = covers_before - family.model.cover_count()
-    expect ended <= 0 or family.seen.contains(" {ended.with_noun("cover", "covers")} ended.")
+  @check((edit it) => {
+    it.press(" ")
+    if taker != it.model.chores[at].owner { it.note_move([(at, taker)]) }
+  })
+}
+
+test "an undo keeps whatever was done since the move or trade" (seed: u64) {
+  var family = Family(seed)
+  if family.dice.chance(0.3) {
+    family.check((edit it) => it.trade())
+  } else {
+    family.cover_and_carry()
   }
+
+  for _ in 0..family.dice.below(8) { family.check((edit it) => it.take_a_step()) }
+  family.check((edit it) => it.undo())
+}
+
+test "straight after a move or a trade, u gives the same board and lists" (seed: u64) {
+  var family = Family(seed)
+  before = family.user.house()
+  if family.dice.chance(0.5) { family.trade() } else { family.carry_right() }
+  family.press("u")
+  after = family.user.house()
+  expect after == before and after.lanes() == before.lanes()
+  expect week_list.text(after, march_date(8)) == week_list.text(before, march_date(8))
 }

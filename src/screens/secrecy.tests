@@ -95,7 +95,7 @@ test "no lane, job or dialog shows anyone else's ratings" {
 const gestures: List<Text> = [
   "\x1b[A", "\x1b[B", "\x1b[C", "\x1b[D", "\x1b[C\x1b[C\x1b[C", "\x1b", "\r", " ", "?", "w", "e",
   "h", "n", "x", "X", "r", "p", "s", "c", "a", "d", "y", "3", "r1000\r", "r\x12",
-  "r\x129999\r9999\r", "aLina\r", "pMenu\rwed\r2\r5\r", "o",
+  "r\x129999\r9999\r", "aLina\r", "pMenu\rwed\r2\r5\r", "o", "u",
 ] + [go_away]
 
 type PeopleCount = Int where 2 <= it <= 12
