@@ -158,6 +158,30 @@ test "after a restart, the saved list has the trip and the cover" with scenarios
   })
 }
 
+test "an undo is saved, and a restart leaves nothing to undo" with scenarios {
+  dinner_to_ravi = "{right.repeat(3)}{down}{down} {right}"
+  var twin = Driver(sample.family())
+  _ = twin.carry("Cook dinner", "Ravi")
+  scenarios.run(program.main, autostart: false, () => {
+    first = open_board("Lakshmi     2430")
+    first.type_text("{dinner_to_ravi} ")
+    _ = tasks.sleep(1s)
+    expect saved_household() == twin.house()
+    first.type_text("u")
+    _ = tasks.sleep(20ms)
+    first.signal(:kill)
+    _ = first.wait_for_exit(1s)
+    expect saved_household() == sample.family()
+
+    kill_after_entering(open_board("Lakshmi     2430"), dinner_to_ravi)
+    third = open_board("Lakshmi     1060")
+    third.type_text("u")
+    expect shows(third, "There's nothing to undo")
+    _ = tasks.sleep(1s)
+    expect saved_household() == twin.house()
+  })
+}
+
 // The lock doesn't stop a backup from being put back, or a second copy in a folder that has taken
 // this one's name.
 test "a file that something else has written isn't saved over until it's moved away"

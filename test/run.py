@@ -121,3 +121,17 @@ text = open(max(glob.glob("large/week-*.txt"))).read()
 assert text.count("[ ]") == 7 * CHORES + 1 and text.count("is away") == PEOPLE // 2
 assert text.count("(cover)") > 2 * CHORES
 assert not any(f"  Person {person} - " in text for person in range(PEOPLE // 2))
+
+# With those trips and covers, a trade is undone, and the week's list is as it was.
+board = Board("large")
+board.press("", "Spare")
+board.press("u", "restart")
+board.type("")  # This clears the notice, since only the cells that change are sent.
+board.press("t\r", "Traded")
+start = time.monotonic()
+board.press("u", "Undone")
+print(f"the undo took {time.monotonic() - start:.2f} s")
+os.remove(max(glob.glob("large/week-*.txt")))
+board.press(f"w{RIGHT}s", "Saved")
+board.quit()
+assert open(max(glob.glob("large/week-*.txt"))).read() == text
