@@ -257,7 +257,7 @@ pub fn Household.give(edit self, id: ChoreId, to: PersonId) {
 pub fn Household.unclaim(edit self, id: ChoreId) {
   claim not @owners.has(id) and keeps_other_owners(old self, self, id)
   claim identical(@chores, old @chores) and identical(@people, old @people)
-  claim identical(@covers, old @covers)
+  claim identical(@covers, old @covers) and ends_just_lapsed_covers(old self, self)
 
   _ = @owners.swap_remove(id)
 }

@@ -127,6 +127,13 @@ pub fn Board.put_down(edit self) {
 
 // An undo that's refused is kept, since what's in its way may yet be changed.
 pub fn Board.undo(edit self) {
+  // Either every chore goes back and there's no more to undo, or nothing changes.
+  claim if old @last_move is some(last) and @last_move is none {
+    every origin in last.origins { @house.owners.get(origin.chore) == origin.owner }
+  } else {
+    identical(@house, old @house) and identical(@last_move, old @last_move)
+  }
+
   last = @last_move else {
     @notice = "There's nothing to undo: no move or trade since the last undo or restart."
     return
