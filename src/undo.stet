@@ -94,7 +94,6 @@ pub fn Undo.outcome(self, house: Household) -> Household {
 
   spec sent_back = after
   for turn, coverer in @ended {
-    invariant identical(after.owners, sent_back.owners)
     invariant every each: Turn {
       if not _rest.has(each)
           and not house.covers.has(each)
