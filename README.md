@@ -37,6 +37,9 @@ list.
 
 A person's load is the minutes a week of each job in their lane, times their own rating of it.
 
+If a chore that `u` would send back has been removed, or whoever had it has been removed or is no
+longer home for it, `u` says so and moves nothing.
+
 A *turn* is one job on one date. If a trip keeps its owner from any of it, the week's list says
 `NEEDS COVER`, and the board counts those for this week and next. On the week's screen:
 
@@ -70,7 +73,15 @@ or else by moving a chore in or out.
 - A move, a trade, a new trip, new hours, an edit, or removing a person or a job ends just the covers
   whose turn is gone, or whose coverer is gone, out or now the owner. Removing a trip ends just the
   covers of its person's own turns that it touched, if they're now in. Other changes end none,
-  apart from clearing or replacing one.
+  apart from clearing or replacing one, or an undo.
+- An undo sends back every chore of its move or trade, or changes nothing. It's refused just when one
+  of those chores is gone, or whoever had it is gone or no longer home for it. It changes no other
+  owner, and no person, job or rating.
+- An undo ends just the covers of whoever becomes the owner. It brings back just the ended covers
+  whose turn still exists and has no other cover, and whose coverer is in and isn't its owner.
+- Straight after a move or a trade, an undo works, and gives back the same people, chores, owners and
+  covers, from which the lanes, loads and lists are made. That the board remembers the right move or
+  trade, and keeps its covers with their jobs when one is removed, is only tested.
 - Cover is proposed only for a turn that has nobody, from today on, and only to someone who's in and
   has rated it. That every such turn is tried, and who gets it, is only tested.
 - Each change to the household leaves the other people, chores, owners and ratings alone. A new name
@@ -107,7 +118,8 @@ secrecy.
   while the program is suspended.
 - That the search finds each chore's best trade, which is compared with trying every way to share
   out six chores, with their planning and shopping, among four people.
-- That each form changes what it says and nothing more, which is compared with a plain model.
+- That each form, and `u` after any other changes, changes what it says and nothing more, which is
+  compared with a plain model.
 - What the screens and the week's list show, including which jobs overlap and how many covers ended.
 - The names on the week's list, the board's count, overlapping turns, who `f` chooses and how many
   turns a taker would miss, which are compared with models that go minute by minute.
