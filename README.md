@@ -59,50 +59,67 @@ or else by moving a chore in or out.
 ## How sure it is
 
 **Proved**
+
+These proofs are about the household's rules, and stop short of the screens. It's only tested that
+a key asks for the right change, that the board keeps the result, and that the screens and the saved
+list show what was worked out. The proofs say nothing of a call that panics.
+
+*Lanes and loads*
 - Everyone has a lane. Every chore is listed once: in its owner's lane, or in Unclaimed if it has no
   owner.
 - Nobody ever owns a chore unless their usual hours include every minute of it, with its planning
   and shopping. Anyone whose hours do can be given it. Left and right never carry a chore to someone
   whose hours don't.
-- A load is exactly the sum above, over the jobs that its owner has rated, and it's flagged just
-  when that leaves a job out. A week's load is the same, over the turns that they'll really do.
+- A load is exactly the sum above, over the jobs that its owner has rated. It's flagged just when
+  that leaves a job out. A week's load is the same, over the turns that they'll really do.
+
+*Turns and cover.* Someone is *in* for a turn if their usual hours include all of it, and their trips
+include none of it.
 - A turn falls to its coverer, or else to its owner if they're in, or else to nobody. Whoever it
-  falls to is in for every minute of it. It's offered to just those who are in, in lane order.
+  falls to is in. It's offered to just those who are in, in lane order.
 - Each of a week's turns has exactly one line in its list. What that line says is only tested.
 - Adding or removing a trip, or a cover, changes no owner, and no turn that it doesn't touch.
-- A move, a trade, a new trip, new hours, an edit, or removing a person or a job ends just the covers
-  whose turn is gone, or whose coverer is gone, out or now the owner. Removing a trip ends just the
-  covers of its person's own turns that it touched, if they're now in. Other changes end none,
-  apart from clearing or replacing one, or an undo.
+- A cover ends when its turn is gone, or its coverer is gone, no longer in or now the owner. Removing
+  a trip ends the covers of its person's own turns that it touched, if they're now in. Otherwise a
+  cover stays until it's cleared or replaced.
+- Cover is proposed only for a turn that has nobody, from today on, and only to someone who's in and
+  has rated it. It's only tested that no such turn is skipped, that the right person is chosen, and
+  that they have no other turn then.
+
+*Undo.* It's only tested that the board remembers the right move or trade and the covers that it
+ended, even if a job is removed later.
 - An undo sends back every chore of its move or trade, or changes nothing. It's refused just when one
   of those chores is gone, or whoever had it is gone or no longer home for it. It changes no other
   owner, and no person, job or rating.
-- An undo ends just the covers of whoever becomes the owner. It brings back just the ended covers
-  whose turn still exists and has no other cover, and whose coverer is in and isn't its owner.
+- A cover that the move or trade ended comes back, unless its turn is gone or has another cover, or
+  its coverer is gone, no longer in or now the owner.
 - Straight after a move or a trade, an undo works, and gives back the same people, chores, owners and
-  covers, from which the lanes, loads and lists are made. That the board remembers the right move or
-  trade, and keeps its covers with their jobs when one is removed, is only tested.
-- Cover is proposed only for a turn that has nobody, from today on, and only to someone who's in and
-  has rated it. That every such turn is tried, and who gets it, is only tested.
+  covers. The lanes, loads and lists are made from those.
+
+*Other changes*
 - Each change to the household leaves the other people, chores, owners and ratings alone. A new name
   or new hours keep the PIN. New hours, a new time or a removal unclaim just the chores that they
-  have to. An edit replaces its chore whole, so that it keeps that chore's ratings is only tested.
+  have to.
+- When you edit a job, or add planning or shopping, the other chores are left alone. It's only tested
+  that this chore keeps its other jobs and its ratings.
 - No change can replace or drop a person's PIN without erasing their ratings.
-- The bytes that a household is saved as read back as the same household. If any one of them is
-  changed, the file is refused. A file from before there were checksums has no such protection until
-  it's next saved. That the lanes and chores come back in the same order is only tested.
-- The household is saved only after a folder has been locked. A save first reads the file, and
-  replaces it only if it's missing or holds a household that the program remembers as its own. That
-  it locks the right folder, keeps the lock and remembers the right households is only tested.
 
-These proofs stop short of the screens: that a key asks for the right change, and that the lanes and
-loads are drawn as they were worked out, is only tested. They say nothing of a call that panics.
+*Saving*
+- A saved household reads back as the same household. The order of its lanes and chores is only
+  tested.
+- If any one byte of the file is changed, the file is refused. A file from before there were
+  checksums has no such protection until it's next saved.
+- Nothing is saved until a folder has been locked. A save first reads the file, and replaces it only
+  if it's missing or holds a household that the program remembers as its own. It's only tested that
+  every change gets saved, that the right folder stays locked, and that the right households are
+  remembered. If the folder is replaced while the board is open, the lock no longer keeps a second
+  copy out.
 
 **Checked on every trade,** before it's suggested and again when it's made: it's among two or three
 people, someone's load on the board gets lighter, nobody's gets heavier, each taker's usual hours fit
 the chore, both sides have rated it, and no other chore, owner or person changes. It's proved that no
-suggestion skips this check, and that the check passes no other trade. That it passes the helpful
-ones is only tested.
+suggestion skips this check, and that a trade which breaks any of those rules fails it. It's only
+tested that the helpful trades pass.
 
 **Checked by the compiler** (package.stet): only the ratings screen can read a rating, with an
 unlocked PIN. No screen can ask what a chore or a turn weighs to someone, and only the board and the
@@ -121,6 +138,7 @@ secrecy.
 - That each form, and `u` after any other changes, changes what it says and nothing more, which is
   compared with a plain model.
 - What the screens and the week's list show, including which jobs overlap and how many covers ended.
+  The board and the trades don't yet mark a chore that overlaps a turn that its owner is covering.
 - The names on the week's list, the board's count, overlapping turns, who `f` chooses and how many
   turns a taker would miss, which are compared with models that go minute by minute.
 - Reading and writing dates, and which day of the week each is.
