@@ -49,3 +49,58 @@ Each of these was seen, and none is clearly against the rules.
 5. **Two of NOTES.md's open questions could hurt.** If one chore of a stray trade is removed, `u` can
    never send the other two back. And a cover that comes back after its trip was removed leaves Ravi
    cooking for Lakshmi while she's home.
+
+## 9 January 2027, a second look
+
+One new small bug was found, on small screens only, and two more ways into the bug above. Nothing was
+found against NOTES.md's twelve rules that must always hold, but see question 3 below.
+
+**Tried,** by typing into the built program and reading its screen:
+- 20 random households of 150 steps each, against a separate model of NOTES.md's rules. They had
+  overnight and day-long jobs, trips at a week's edge, edits, removals, undos and restarts. Loads,
+  lists, offers, `f`, the trades and the counts on the screen all agreed. Only 14 trades came up.
+- Five years of `f`, with 12 people, 60 daily chores and 1,200 trips. Opening, `t` and `u` each took
+  under 0.1 s.
+- The ratings screen left for two minutes, resized, and suspended from a shell. Getting a PIN back
+  with Ctrl-Y or Ctrl-_. Nothing showed.
+- A limit on file size, and a week's list whose name is a folder or a link to household.dat. Each
+  was reported, and the saved board was unharmed.
+- Odd arguments, pasted names, 30 trips in one week, and midnight passing with the board open.
+
+### Bug: on a small screen, a trade's warnings can't be seen before it's made
+**Input.** Start from the sample, in a terminal of 40 columns and 16 rows, as on a phone. Give Ravi a
+trip from 12 March 2027 19:00 until 14 March 2027 18:00. Press `t`, and then Enter.
+
+**The right answer** is some way to read `Ravi would miss 4 turns of Cook dinner, from today on.`
+first, as at 80 by 24. NOTES.md says "Before a move or a trade, the screen says how many of the
+chore's turns, from today on, its taker would miss". No smallest screen is stated.
+
+**The program** cuts the trade off at Suresh's `takes Wash`. Down and Page Down go on to the next
+trade, and End and Tab don't show the rest either. Enter makes the trade. With such trips for Lakshmi
+and Suresh too, one of the three warnings is still out of reach at 40 by 20.
+
+### The unmarked overlap, above, doesn't need a move, a trade or `u`
+Each starts from the sample, on next week's list. The right answer is a `!`, as above, and there's none
+on the board or the week's list.
+- **A new time.** Press `f` and Enter, and then edit Draw the muggu to start at 19:00. Ananya now has
+  it and Plan: Book it at once, on Monday and on Thursday.
+- **A cover that ends.** Have Ravi cover Monday's Cook dinner, and Lakshmi its Plan: Book it. Give Ravi
+  a trip for that Monday. The screen says `1 cover ended.`, and Lakshmi has both turns at 19:00.
+
+### For the owner to decide
+Each of these was seen, and none is clearly against the rules.
+1. **Should a change to a trip say how many covers it will end, before it's made?** Accept `f` for the
+   four weeks from 11 January. Give Ananya a trip on 12 January 2027, but mistype its end as 2072. 18
+   covers end at once, and removing the trip doesn't bring them back. And a trip can't be edited, so
+   removing one to enter it again ends the covers chosen for it, which `Remove?` doesn't mention.
+2. **Should `f` warn of unrated jobs, as `t` does?** Replace Lakshmi's PIN, and have her rate only
+   Water tanker, Plan: Book it and Bathrooms, each 4. Her load of 2430, the heaviest, is now `0+?`, and
+   `f` gives her three of next week's five gaps. For a new chore that nobody has rated, it says only
+   `nobody can take it`, though people are in and free.
+3. **Should the ratings be wiped from the screen at Ctrl-C and Ctrl-Z?** On a terminal with no
+   alternate screen, such as tmux with `alternate-screen off`, they stay above the shell's prompt for
+   the next person to read. The two minutes don't help there.
+4. **Should an idle board notice midnight?** What it counted "from today on" stayed as it was the day
+   before, until a key was pressed. That matters if the board is left up in the kitchen.
+5. **Should a pasted name's invisible direction marks be dropped?** `Atta` with U+200E before it, as
+   text copied from a chat may have, is refused with `Give the person a name.`
