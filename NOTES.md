@@ -1,12 +1,7 @@
 # Notes
 
 ## Open questions
-- **What should `u` do when one of a trade's chores has since been removed?** Taken as nothing, and
-  it says why. Sending the others back would leave the trade half undone.
-- **Does a chore go back if it has since become unclaimed,** because its taker was removed or is no
-  longer home for it? Taken as yes. The removal, or the new hours or times, stay as they are.
-- **Does a cover come back if the trip that it was chosen for has since been removed?** Taken as
-  yes, since the move ended it. Without the move, removing the trip would have ended it.
+None.
 
 ## Rules that must always hold
 1. Every chore is in exactly one lane: its one owner's, or Unclaimed.
@@ -66,10 +61,12 @@
   move. `u` does nothing while a chore is being carried.
 - `u` says why and changes nothing if a chore that it would send back has been removed, or the person
   who had it has been removed or is no longer home for it by their usual hours. It works again once
-  the hours or times fit. A trip doesn't stop it.
+  the hours or times fit. A trip doesn't stop it. A chore that has since become unclaimed goes back
+  too, and the removal, hours or times that unclaimed it stay as they are.
 - An undo brings back each cover that the move or trade ended, unless its turn is gone or now has
   another cover, or its coverer is gone or no longer in. Like a move, it ends the covers of whoever
-  becomes the owner. Those are counted on the screen, however many others come back.
+  becomes the owner. Those are counted on the screen, however many others come back. A cover comes
+  back even if the trip that it was chosen for has since been removed.
 - A PIN has at least four characters. Anyone can replace one that's forgotten, which erases that
   person's ratings. The ratings screen closes when its cursor hasn't moved for two minutes, which
   counts any time that the program was suspended.
