@@ -7,7 +7,7 @@ import ./household { Household }
 import ./household_file
 import ./main as program
 import ./sample
-import ./screens/driver { Driver, down, right }
+import ./screens/driver { Driver, ctrl_c, down, right }
 
 fn shows(process: HostProcess, text: Str) -> Bool {
   becomes_true(2s, () => {
@@ -197,5 +197,55 @@ test "a file that something else has written isn't saved over until it's moved a
     scenarios.remove_file("home/household.dat")
     _ = tasks.sleep(1s)
     expect saved_household() is some(house) and house.chores_of(none).size == 1
+  })
+}
+
+const saved_file = "home/household.dat"
+
+fn after_first_trade() -> HostProcess {
+  process = open_board("2 chores")
+  process.type_text("t\r")
+  _ = tasks.sleep(1s)
+  process
+}
+
+fn expect_first_trade_to_open() {
+  process = start_command("home", has_terminal: true)
+  for load in ["Lakshmi     1450", "Ravi        1000", "Suresh       870"] {
+    expect shows(process, load)
+  }
+}
+
+test "q and Ctrl-C save the board again if its file was deleted" with scenarios {
+  (key, exit_code) = each(("q", 0), (ctrl_c, 130))
+  scenarios.run(program.main, autostart: false, () => {
+    process = after_first_trade()
+    scenarios.remove_file(saved_file)
+    process.type_text(key)
+    expect process.wait_for_exit(1s) == exit_code
+    expect_first_trade_to_open()
+  })
+}
+
+test "q doesn't quit until a file that was cut short or replaced is moved away" with scenarios {
+  is_cut_short = each(true, false)
+  scenarios.run(program.main, autostart: false, () => {
+    process = after_first_trade()
+    saved = scenarios.read_file_bytes(saved_file) else panic("the trade was saved")
+    other = if is_cut_short {
+      copy saved[..100]
+    } else {
+      household_file.encode(rated_house([[5]], [0]))
+    }
+
+    scenarios.write_file(saved_file, other)
+    process.type_text("q")
+    expect process.wait_for_exit(1s) is none and shows(process, "file away")
+    expect scenarios.read_file_bytes(saved_file) == other
+
+    scenarios.remove_file(saved_file)
+    process.type_text("q")
+    expect process.wait_for_exit(1s) == 0
+    expect_first_trade_to_open()
   })
 }
