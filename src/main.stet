@@ -64,6 +64,16 @@ fn State.save(edit self, path: Path) {
       and (found is none or found == old @saved or found == old @attempted)
   }
 
+  // It succeeds only if this board is the one that would open next. With no file, an empty one does.
+  claim identical(@screen, old @screen)
+  claim if succeeds {
+    if folder.save called {
+      last folder.save(_, house) returned _ and house == @screen.board.house
+    } else {
+      last folder.load(_) returned found and (found else Household()) == @screen.board.house
+    }
+  }
+
   if @needs_save() {
     // The lock doesn't keep a backup from being put back, or the folder from being replaced.
     found = folder.load(path) catch folder.Unreadable(_) { fail Replaced {} }
@@ -95,6 +105,8 @@ fn State.save_list(edit self, path: Path, monday: Date) {
 
 // A save that fails is tried again, and until one works, q doesn't throw the changes away.
 fn State.show(edit self, path: Path, today: Date) {
+  claim before ui.quit() { last State.save returned _ }
+
   @screen.show(today)
   if @screen.week_to_save.take() is some(monday) { @save_list(path, monday) }
 

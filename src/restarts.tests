@@ -249,3 +249,50 @@ test "q doesn't quit until a file that was cut short or replaced is moved away" 
     expect_first_trade_to_open()
   })
 }
+
+type Tampering = nothing | delete | empty | flip_a_bit | put_back_a_backup | another_household
+
+// The file holds the sample after its first trade.
+fn Tampering.apply(self) {
+  var file = scenarios.read_file_bytes(saved_file) else panic("the trade was saved")
+  match self {
+    :nothing => return
+    :delete => return scenarios.remove_file(saved_file)
+    :empty => file.clear()
+    :flip_a_bit => file[500] ^= 1
+    :put_back_a_backup => file = household_file.encode(sample.family())
+    :another_household => file = household_file.encode(Household())
+  }
+
+  scenarios.write_file(saved_file, file)
+}
+
+test "however it's left, this board opens next, or the file is left alone and I'm told"
+    with scenarios {
+  set_time_limit(120s)
+  (tampering, key) = (each(Tampering.all), each("q", ctrl_c))
+  (change, pause) = each(("", 0s), (claim_a_chore, 0s), (claim_a_chore, 1s))
+  var twin = Driver(sample.family())
+  _ = twin.press("t\r{change}")
+  scenarios.run(program.main, autostart: false, () => {
+    process = after_first_trade()
+    tampering.apply()
+    file = scenarios.read_file_bytes(saved_file)
+    process.type_text(change)
+    _ = tasks.sleep(pause)
+    process.type_text(key)
+    exit_code = process.wait_for_exit(1s)
+    if tampering is :nothing | :delete {
+      expect exit_code == if key == "q" { 0 } else { 130 }
+      expect saved_household() == twin.house()
+      return
+    }
+
+    expect scenarios.read_file_bytes(saved_file) == file
+    if key == "q" {
+      expect exit_code is none and shows(process, "file away")
+    } else {
+      expect exit_code == 1 and process.terminal_output().contains("weren't saved")
+    }
+  })
+}
