@@ -1,7 +1,9 @@
 # Notes
 
 ## Open questions
-None.
+- **Should `q` make the folder again, if all of it was removed?** Taken as no, since a new one
+  wouldn't be locked, and the old one may be on a disk that was unplugged. The save fails and `q`
+  stays open until the folder is back. Ctrl-C quits, and says that the board wasn't saved.
 
 ## Rules that must always hold
 1. Every chore is in exactly one lane: its one owner's, or Unclaimed.
@@ -19,6 +21,7 @@ None.
 10. A trip or a cover never changes who owns a chore, or any turn that it doesn't touch.
 11. Straight after a move or a trade, `u` gives the same lanes, loads and week's lists as before it.
 12. A trade is never half undone.
+13. When `q` quits, the board that I was looking at is the one that opens next.
 
 ## Other rules
 - Loads are exact and public, the week's too. Acting for someone needs no PIN, and nor does `u`.
@@ -84,4 +87,6 @@ None.
 - A change is saved straight after it's drawn, and before Ctrl-C or Ctrl-Z takes effect.
 - If household.dat is replaced or damaged while the board is open, it's left alone, and saving fails
   until it's moved away.
+- Quitting checks the file, even if nothing is waiting to be saved. A missing one is saved again, and
+  a damaged or different one counts as a failed save. A new board with nothing entered needs no file.
 - A save that fails is shown and tried again. Until it works, `q` doesn't quit, but Ctrl-C does.

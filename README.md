@@ -114,6 +114,9 @@ ended, even if a job is removed later.
   every change gets saved, that the right folder stays locked, and that the right households are
   remembered. If the folder is replaced while the board is open, the lock no longer keeps a second
   copy out.
+- `q` quits only after a save that has just written this board or found it in the file, or found no
+  file for a board with nothing entered. It's only tested that `q` does then quit, and that Ctrl-C
+  saves a missing file.
 
 **Checked on every trade,** before it's suggested and again when it's made: it's among two or three
 people, someone's load on the board gets lighter, nobody's gets heavier, each taker's usual hours fit

@@ -57,6 +57,7 @@ type State {
 // A save that failed may still have replaced the file, so `saved` can't be trusted after one.
 fn State.needs_save(self) -> Bool { @screen.board.house != @saved or @save_problem is not none }
 
+// Checks the file even if nothing has changed, and writes it if it's missing or out of date.
 fn State.save(edit self, path: Path) {
   // The file is replaced only if it's just been found missing, or as this copy may have left it.
   claim before folder.save(target, _) {
@@ -64,24 +65,25 @@ fn State.save(edit self, path: Path) {
       and (found is none or found == old @saved or found == old @attempted)
   }
 
-  // It succeeds only if this board is the one that would open next. With no file, an empty one does.
+  // It succeeds only if this board would open next. With no file, an empty board opens.
   claim identical(@screen, old @screen)
   claim if succeeds {
     if folder.save called {
       last folder.save(_, house) returned _ and house == @screen.board.house
     } else {
-      last folder.load(_) returned found and (found else Household()) == @screen.board.house
+      last folder.load(_) returned found and @screen.board.house == (found else Household())
     }
   }
 
-  if @needs_save() {
-    // The lock doesn't keep a backup from being put back, or the folder from being replaced.
-    found = folder.load(path) catch folder.Unreadable(_) { fail Replaced {} }
-    if found is some(house) {
-      if house != @saved and house != @attempted { fail Replaced {} }
-      @saved = house
-    }
+  // The lock doesn't keep the file from being deleted, or a backup from being put back.
+  found = folder.load(path) catch folder.Unreadable(_) { fail Replaced {} }
+  if found is some(house) {
+    if house != @saved and house != @attempted { fail Replaced {} }
+    @saved = house
+  }
 
+  needs_writing = if found is none { @screen.board.house != Household() } else { @needs_save() }
+  if needs_writing {
     @attempted = @screen.board.house
     folder.save(path, @screen.board.house)
   }
@@ -116,7 +118,8 @@ fn State.show(edit self, path: Path, today: Date) {
 
   // After Ctrl-Z no timer runs, and after Ctrl-C a second one would end the program at once.
   ui.intercept_keys(event => {
-    if event is :key(:char('c' | 'z'), :ctrl) { @try_to_save(path) }
+    if event is :key(:char('c'), :ctrl) { @try_to_save(path) }
+    if event is :key(:char('z'), :ctrl) and @needs_save() { @try_to_save(path) }
     false
   })
 

@@ -147,3 +147,12 @@ test "a list that can't be saved isn't said to be" {
   Stdin.after(2s, "q")
   expect main() == 0 and Stdout.out.contains("The list wasn't saved")
 }
+
+test "q doesn't write a file that already holds the board" {
+  run_as_written()
+  io.make_folders("home")
+  folder.save("home", sample.family())
+  Fs.free_bytes = 0
+  Stdin.after(1s, "q")
+  expect main() == 0
+}

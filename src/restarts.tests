@@ -296,3 +296,22 @@ test "however it's left, this board opens next, or the file is left alone and I'
     }
   })
 }
+
+test "a new board with nothing entered needs no file, even after another's was moved away"
+    with scenarios {
+  (key, meets_another) = each(("q", false), (ctrl_c, false), ("q", true))
+  scenarios.run(program.main, autostart: false, () => {
+    process = start_command("home", has_terminal: true)
+    expect shows(process, "Press a")
+    if meets_another {
+      scenarios.write_file(saved_file, household_file.encode(sample.family()))
+      process.type_text("q")
+      expect shows(process, "file away")
+      scenarios.remove_file(saved_file)
+    }
+
+    process.type_text(key)
+    expect process.wait_for_exit(1s) == if key == "q" { 0 } else { 130 }
+    expect scenarios.read_file_bytes(saved_file) is none
+  })
+}
