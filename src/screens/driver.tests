@@ -15,6 +15,7 @@ pub const left = "\x1b[D"
 pub const clear_field = "\x15"
 pub const escape = "\x1b"
 pub const ctrl_c = "\x03"
+pub const ctrl_z = "\x1a"
 
 // This adds a week's trip from the Driver's today, for the person whose lane it's typed in.
 pub const go_away = "oa1 March 2027\r1\r8 March 2027\r1\r"

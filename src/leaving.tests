@@ -1,0 +1,62 @@
+// What the program leaves on a terminal that has no alternate screen, where the shell's prompt
+// comes back in the middle of whatever was last drawn.
+import tasks
+import extra/tui
+import server/scenarios { HostProcess, start_command }
+import ./main as program
+import ./screens/driver { ctrl_c, ctrl_z, right }
+
+const enter_alternate_screen = "\x1b[?1049h"
+const leave_alternate_screen = "\x1b[?1049l"
+
+// Returns the screen at each time that the shell got it back, and then the screen as it is now.
+fn screens(process: HostProcess) -> List<Text> {
+  var pane = tui.Pane.new(80, 24, 0), found = List<Text>()
+  output = process.terminal_output().replace(enter_alternate_screen, "")
+  for piece in output.split_text(leave_alternate_screen) {
+    _ = pane.push(piece.bytes)
+    found.push(pane.frame(0).text())
+  }
+
+  found
+}
+
+// Types the keys, and returns what's on the screen a second later.
+fn press(process: HostProcess, keys: Str) -> Text {
+  process.type_text(keys)
+  _ = tasks.sleep(1s)
+  screens(process).last() else panic("there's always a screen")
+}
+
+fn has_a_rating(screen: Str) -> Bool {
+  ["enjoy it", "don't mind", "so-so", "dislike it", "dread it"].any(word => screen.contains(word))
+}
+
+fn open_nanammas_ratings() -> HostProcess {
+  process = start_command("home --sample", has_terminal: true)
+  _ = tasks.sleep(1s)
+  expect has_a_rating(press(process, "{right}r1234\r"))
+  process
+}
+
+test "Ctrl-C leaves no rating on the screen, and keeps the one that was given" with scenarios {
+  scenarios.run(program.main, autostart: false, () => {
+    process = open_nanammas_ratings()
+    _ = press(process, "2")
+    expect not has_a_rating(press(process, ctrl_c)) and process.exit_code() == 130
+
+    again = open_nanammas_ratings()
+    expect press(again, "")
+      .lines()
+      .any(line => line.contains("Draw the muggu") and line.contains("2 don't mind"))
+  })
+}
+
+test "Ctrl-Z leaves no rating at the prompt, and after it they need the PIN" with scenarios {
+  scenarios.run(program.main, autostart: false, () => {
+    process = open_nanammas_ratings()
+    _ = press(process, "2{ctrl_z}")
+    expect screens(process).size == 2 and not screens(process).any(screen => has_a_rating(screen))
+    expect press(process, "r").contains("type your PIN")
+  })
+}
