@@ -1,6 +1,7 @@
 // What the program leaves on a terminal that has no alternate screen, where the shell's prompt
 // comes back in the middle of whatever was last drawn.
 import tasks
+import unix
 import extra/tui
 import server/scenarios { HostProcess, start_command }
 import ./main as program
@@ -58,5 +59,27 @@ test "Ctrl-Z leaves no rating at the prompt, and after it they need the PIN" wit
     _ = press(process, "2{ctrl_z}")
     expect screens(process).size == 2 and not screens(process).any(screen => has_a_rating(screen))
     expect press(process, "r").contains("type your PIN")
+  })
+}
+
+// Keys that arrive together are all handled before the screen is next drawn. So the ratings can
+// still be showing when the program leaves, even though they've been closed.
+test "whichever keys bring the prompt back, no rating is left showing" with scenarios {
+  set_time_limit(120s)
+  keys = each("", "2", "\r", "\rr1234\r", ctrl_z) + each(ctrl_c, ctrl_z, "\rq")
+  scenarios.run(program.main, autostart: false, () => {
+    process = open_nanammas_ratings()
+    _ = press(process, keys)
+    expect screens(process).size > 1 and not screens(process).any(screen => has_a_rating(screen))
+  })
+}
+
+test "a signal that asks the program to stop leaves no rating showing" with scenarios {
+  signal = each(unix.SignalKind.term, :int, :hup, :quit)
+  scenarios.run(program.main, autostart: false, () => {
+    process = open_nanammas_ratings()
+    process.signal(signal)
+    expect process.wait_for_exit(1s) is not none
+    expect not screens(process).any(screen => has_a_rating(screen))
   })
 }
