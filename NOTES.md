@@ -72,7 +72,8 @@
   back even if the trip that it was chosen for has since been removed.
 - A PIN has at least four characters. Anyone can replace one that's forgotten, which erases that
   person's ratings. The ratings screen closes when its cursor hasn't moved for two minutes, which
-  counts any time that the program was suspended.
+  counts any time that the program was suspended. Ctrl-Z closes it too, or the form for its PIN.
+- The screen is erased before the shell's prompt comes back, so that no rating is left on it.
 - No two people have the same name, whatever its case. Chores may, and a trade then gives their
   times.
 - A week starts on Monday, by the computer's time zone. Any week's list shows the lanes as they are

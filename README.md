@@ -56,6 +56,10 @@ A PIN keeps the family out of each other's ratings on the screen. The saved file
 and anyone who can divide can work a rating out from a load: at a glance if its lane has one job,
 or else by moving a chore in or out.
 
+Quitting, Ctrl-C, Ctrl-Z and a plain `kill` erase the screen, and seeing the ratings again needs the
+PIN. On a terminal with no alternate screen, `kill -9` can still leave them showing. So can a crash,
+or another signal from outside that ends or stops the program at once, such as `kill -STOP`.
+
 ## How sure it is
 
 **Proved**
@@ -136,6 +140,7 @@ secrecy.
   So does the cover that `f` proposes.
 - That a PIN matches nothing else, and that the ratings screen closes when it's left alone, even
   while the program is suspended.
+- That no rating is left on the terminal when the prompt comes back.
 - That the search finds each chore's best trade, which is compared with trying every way to share
   out six chores, with their planning and shopping, among four people.
 - That each form, and `u` after any other changes, changes what it says and nothing more, which is

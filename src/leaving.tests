@@ -29,6 +29,12 @@ fn press(process: HostProcess, keys: Str) -> Text {
   screens(process).last() else panic("there's always a screen")
 }
 
+// Does what the shell's `fg` does.
+fn resume(process: HostProcess) -> Text {
+  process.signal(:cont)
+  press(process, "")
+}
+
 fn has_a_rating(screen: Str) -> Bool {
   ["enjoy it", "don't mind", "so-so", "dislike it", "dread it"].any(word => screen.contains(word))
 }
@@ -58,7 +64,7 @@ test "Ctrl-Z leaves no rating at the prompt, and after it they need the PIN" wit
     process = open_nanammas_ratings()
     _ = press(process, "2{ctrl_z}")
     expect screens(process).size == 2 and not screens(process).any(screen => has_a_rating(screen))
-    expect press(process, "r").contains("type your PIN")
+    expect not has_a_rating(resume(process)) and press(process, "r").contains("type your PIN")
   })
 }
 
@@ -69,7 +75,7 @@ test "whichever keys bring the prompt back, no rating is left showing" with scen
   keys = each("", "2", "\r", "\rr1234\r", ctrl_z) + each(ctrl_c, ctrl_z, "\rq")
   scenarios.run(program.main, autostart: false, () => {
     process = open_nanammas_ratings()
-    _ = press(process, keys)
+    _ = (press(process, keys), resume(process))
     expect screens(process).size > 1 and not screens(process).any(screen => has_a_rating(screen))
   })
 }
@@ -81,5 +87,24 @@ test "a signal that asks the program to stop leaves no rating showing" with scen
     process.signal(signal)
     expect process.wait_for_exit(1s) is not none
     expect not screens(process).any(screen => has_a_rating(screen))
+  })
+}
+
+test "a PIN that was typed before Ctrl-Z isn't there for whoever resumes" with scenarios {
+  scenarios.run(program.main, autostart: false, () => {
+    process = open_nanammas_ratings()
+    _ = press(process, "\rr1234")
+    _ = (press(process, ctrl_z), resume(process))
+    expect not has_a_rating(press(process, "\r"))
+  })
+}
+
+test "any other screen comes back whole after Ctrl-Z" with scenarios {
+  keys = each("", " ", "?", "cMilk", "h", "o", "t", "w\r", "x")
+  scenarios.run(program.main, autostart: false, () => {
+    process = open_nanammas_ratings()
+    before = press(process, "\r{keys}")
+    expect press(process, ctrl_z).is_blank() and screens(process).size == 2
+    expect resume(process) == before
   })
 }

@@ -105,6 +105,16 @@ fn State.save_list(edit self, path: Path, monday: Date) {
   @screen.board.notice = "Saved {folder.list_name(monday)} in {path.display()}."
 }
 
+// A terminal with no alternate screen would keep the last frame above the shell's prompt, and that
+// may have someone's ratings. This goes row by row, since some terminals keep a screen that's
+// cleared whole in their scrollback.
+fn erase_screen() {
+  (_, rows) = ScreenIo.size()
+  var codes = "\x1b[0m"
+  for row in reverse 0..rows { codes.add("\x1b[{row + 1};1H\x1b[2K") }
+  ScreenIo.write(codes)
+}
+
 // A save that fails is tried again, and until one works, q doesn't throw the changes away.
 fn State.show(edit self, path: Path, today: Date) {
   claim before ui.quit() { last State.save returned _ }
@@ -119,7 +129,11 @@ fn State.show(edit self, path: Path, today: Date) {
   // After Ctrl-Z no timer runs, and after Ctrl-C a second one would end the program at once.
   ui.intercept_keys(event => {
     if event is :key(:char('c'), :ctrl) { @try_to_save(path) }
-    if event is :key(:char('z'), :ctrl) and @needs_save() { @try_to_save(path) }
+    if event is :key(:char('z'), :ctrl) {
+      erase_screen()
+      if @needs_save() { @try_to_save(path) }
+    }
+
     false
   })
 
@@ -137,9 +151,12 @@ fn run_on_terminal(edit state: State, path: Path) -> ui.Ending {
 
   options = ui.Options { uses_mouse: false }
   (ending, received) = terminal.full_screen(time_to_stop, screen => with ScreenIo = screen.io() {
-    ui.run(edit state, options, (edit draft, edit provider) => with ui.View = edit provider {
+    how = ui.run(edit state, options, (edit draft, edit provider) => with ui.View = edit provider {
       draft.show(path, local.to_local(Clock.now()).date)
     })
+
+    erase_screen()
+    how
   }) catch e {
     fail Failure { message: "can't use the terminal: {e}" }
   }

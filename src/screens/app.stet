@@ -40,9 +40,12 @@ pub data App {
 pub fn App.new(take house: Household) -> App { App { board: Board { house } } }
 
 pub fn App.show(edit self, today: Date) {
-  // A notice stays until the next key.
-  ui.intercept_keys(_ => {
+  ui.intercept_keys(event => {
+    // A notice stays until the next key.
     @board.notice.clear()
+
+    // Ctrl-Z goes on to suspend the program, and whoever resumes it may be someone else.
+    if event is :key(:char('z'), :ctrl) and @dialog is some(:ratings(_)) { @dialog = none }
     false
   })
 
