@@ -95,6 +95,23 @@ pub fn week_loads(house: Household, monday: DayNumber) -> Map<PersonId, WeekLoad
   Map.of(house.people.keys(), id => (id, load_of(house, turns, id)))
 }
 
+// Some minute is in both turns.
+spec fn is_at_once(house: Household, first: Turn, second: Turn) -> Bool {
+  (one, two) = (house.job(first).schedule, house.job(second).schedule)
+  (one_start, two_start) = (first.day * 1440 + one.start, second.day * 1440 + two.start)
+  max(one_start, two_start) < min(one_start + one.minutes, two_start + two.minutes)
+}
+
+// The person will really do some other turn, in any week, during this one.
+pub spec fn is_busy_for(house: Household, id: PersonId, turn: Turn) -> Bool {
+  any other: Turn {
+    other != turn
+      and is_turn(house.chores, other)
+      and is_at_once(house, turn, other)
+      and house.doer(other) == id
+  }
+}
+
 // Returns who will be doing any other turn during this one. No job takes over a day, so such a turn
 // starts on this day or one beside it, which may be in another week.
 fn busy_during(house: Household, turn: Turn) -> Set<PersonId> {

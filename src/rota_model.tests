@@ -1,12 +1,15 @@
-// Compares the list, the candidates, the week's loads and the proposed cover with a slow model that
-// was written from the rules, and goes minute by minute.
+// Compares the list, the candidates, the week's loads, the proposed cover and the marks on overlaps
+// with a slow model that was written from the rules, and goes minute by minute.
 import random
-import ./chores { Turn }
-import ./fixtures { march, march_date, random_house, trip }
+import ./chores { ChoreId, Turn }
+import ./fixtures { home_except, march, march_date, random_house, trip }
 import ./gaps { Proposal }
 import ./household { Household }
 import ./people { Person, PersonId }
 import ./rota { Candidate, WeekLoad }
+import ./screens/board { Card }
+import ./screens/driver { Driver, down }
+import ./search
 import ./week { Day }
 import ./week_list
 
@@ -105,7 +108,11 @@ fn Model.name_on_list(self, each: ModelTurn) -> Text {
 }
 
 fn house_with_trips_and_covers(seed: u64) -> Household {
-  var house = random_house(seed, 4, 5), dice = random.new(seed)
+  with_trips_and_covers(random_house(seed, 4, 5), seed)
+}
+
+fn with_trips_and_covers(take house: Household, seed: u64) -> Household {
+  var dice = random.new(seed)
   members = house.people.keys()
   for _ in 0..dice.below(6) {
     (day, hour) = (dice.between(6, 15), dice.below(23))
@@ -157,4 +164,114 @@ test "the proposed cover is the model's, and changes no other turn" (seed: u64, 
   expect proposals == model.fill(today)
   gaps.accept(edit house, proposals)
   expect Model.of(house).turns == model.turns and house.owners == model.house.owners
+}
+
+// Its jobs often start just as another ends or a minute before, and run into the next day or week.
+fn house_with_close_turns(seed: u64) -> Household {
+  var house = random_house(seed, 4, 5), dice = random.new(seed)
+  for id in house.people.keys() { house.set_hours(id, home_except([])) }
+  for id in house.chores.keys() {
+    var chore = copy house.chore(id)
+    for edit job in chore.jobs {
+      job.schedule.start = dice.below(4) * 360
+      job.schedule.minutes = [1, 360, 360, 361, 1440][dice.below(5)]
+    }
+
+    house.update_chore(id, chore)
+  }
+
+  // The model has no turns after its last day, for that day's covers to run into.
+  house = with_trips_and_covers(house, seed)
+  for turn in house.covers.keys().filter(each => each.day == march(21)) { house.clear_cover(turn) }
+  house
+}
+
+// Returns the other turns that this one's person does during it.
+fn Model.at_once(self, wanted: ModelTurn) -> List<ModelTurn> {
+  @turns.filter(other => {
+    other.turn != wanted.turn
+      and other.doer is not none
+      and other.doer == wanted.doer
+      and max(other.start, wanted.start) < min(other.end, wanted.end)
+  })
+}
+
+// Returns the jobs that are in this one's lane at its time, or that its owner covers during a turn
+// of it that they'll do.
+fn Model.overlapping_jobs(self, id: ChoreId, at: Size, today: Int) -> Set<Text> {
+  var labels = Set<Text>()
+  owner = @house.owners.get(id) else return labels
+  for own in @turns.filter(each => each.turn.chore == id and each.turn.job == at) {
+    for other in @turns {
+      if other.turn == own.turn or max(other.start, own.start) >= min(other.end, own.end) {
+        continue
+      }
+
+      is_covered_then = own.doer == owner
+        and own.turn.day >= march(today)
+        and @house.covers.get(other.turn) == owner
+      if is_covered_then or @house.owners.get(other.turn.chore) == owner {
+        labels.add(@house.job(other.turn).label())
+      }
+    }
+  }
+
+  labels
+}
+
+test "the list marks just the turns whose person has another at the same time" (seed: u64) {
+  model = Model.of(house_with_close_turns(seed))
+  list = week_list.text(model.house, march_date(8))
+  printed = list.lines().filter(line => line.contains("[ ]"))
+  for at, each in model.this_week() {
+    expect printed[at].ends_with(if model.at_once(each).is_empty() { "min)" } else { "min) !" })
+  }
+}
+
+type AnyDay = Int where 1 <= it <= 22
+
+test "the board marks a job, and names the others, just when the model has an overlap" (
+  seed: u64,
+  today: AnyDay,
+) {
+  model = Model.of(house_with_close_turns(seed))
+  var user = Driver(model.house, (200, 50))
+  user.today = march_date(today)
+  for id, chore in model.house.chores {
+    for at, job in chore.jobs {
+      user.state.board.select(Card { chore: id, job: at })
+      screen = user.press("")
+      expected = model.overlapping_jobs(id, at, today)
+      (_, rest) = screen.cut_text("this job overlaps ")
+      named = rest.map(text => text.cut('\n').0.split_text(", ").list()) else []
+      expect named.size == expected.size and named.all(label => expected.has(label))
+
+      lines = screen.lines()
+      row = lines.find_where(line => line.contains(job.title)) else panic("it's drawn")
+      lane = 40 * user.state.board.lane
+      expect lines[row + 1].char_list()[lane..lane + 40].has('!') == not expected.is_empty()
+    }
+  }
+}
+
+test "a trade warns of just the overlaps that its chores would have" (seed: u64, today: AnyDay) {
+  house = house_with_close_turns(seed)
+  var user = Driver(house, (200, 80))
+  user.today = march_date(today)
+  _ = user.press("t")
+  for trade in search.suggest(house) {
+    model = Model.of(trade.outcome(house) else panic("it was suggested"))
+    var expected = List<Text>()
+    for handover in trade.handovers {
+      for at, job in house.chore(handover.chore).jobs {
+        for other in model.overlapping_jobs(handover.chore, at, today) {
+          expected.push("! {house.person(handover.to).name}'s {job.label()} would overlap {other}.")
+        }
+      }
+    }
+
+    shown = user.highlighted()
+    expect shown.count("!") == expected.size and expected.all(warning => shown.contains(warning))
+    _ = user.press(down)
+  }
 }

@@ -24,6 +24,8 @@ fn job_text(house: Household, turn: Turn) -> Text {
 }
 
 fn turn_line(house: Household, turn: Turn) -> Text {
+  claim result.ends_with(" !") == (house.doer(turn) is some(id) and rota.is_busy_for(house, id, turn))
+
   who: Text = match house.duty(turn) {
     :owner(id) => house.person(id).name
     :cover(id) => "{house.person(id).name} (cover)"
