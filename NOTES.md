@@ -22,11 +22,14 @@
 11. Straight after a move or a trade, `u` gives the same lanes, loads and week's lists as before it.
 12. A trade is never half undone.
 13. When `q` quits, the board that I was looking at is the one that opens next.
+14. A week's list marks exactly the turns whose person has another at the same time.
 
 ## Other rules
 - Loads are exact and public, the week's too. Acting for someone needs no PIN, and nor does `u`.
 - Planning and shopping have their own times and ratings, but change lanes with their chore.
-- One person may be given two jobs or turns at the same time by hand. That's marked with `!`.
+- One person may have two jobs or turns at the same time. That stops nothing, and ends no cover.
+- Before a trade, there's a warning for each other job that a job it moves would overlap, by the
+  board's rule for `!`.
 - Every job has days, a start and a length of up to a day. It may run past midnight, and from Sunday
   into Monday.
 - Usual hours at home are whole hours, and the same every week. They aren't private, and need no PIN. A

@@ -49,6 +49,10 @@ A *turn* is one job on one date. If a trip keeps its owner from any of it, the w
 | Enter | Choose who covers the turn, from everyone who's in. `!` marks an overlapping turn. There, `x` clears the cover, and so does choosing the owner. |
 | `f` | Propose cover for the week's turns that have nobody, from today on. Enter accepts it all. |
 
+A line of the week's list ends with `!` if its person will really do another turn that overlaps it.
+On the board, a job has `!` if it overlaps another in its lane, or if a turn of it that its owner
+will do, from today on, overlaps one that they cover. Selecting it names the other jobs.
+
 The week's loads count the turns that each person will really do. Trips and covers don't change the
 lanes, the loads on the board or the trades that are suggested.
 
@@ -81,7 +85,9 @@ list show what was worked out. The proofs say nothing of a call that panics.
 include none of it.
 - A turn falls to its coverer, or else to its owner if they're in, or else to nobody. Whoever it
   falls to is in. It's offered to just those who are in, in lane order.
-- Each of a week's turns has exactly one line in its list. What that line says is only tested.
+- Each of a week's turns has exactly one line in its list. That line ends with ` !` just when the
+  turn's person will do another that shares a minute with it, in any week. What else it says is only
+  tested.
 - Adding or removing a trip, or a cover, changes no owner, and no turn that it doesn't touch.
 - A cover ends when its turn is gone, or its coverer is gone, no longer in or now the owner. Removing
   a trip ends the covers of its person's own turns that it touched, if they're now in. Otherwise a
@@ -145,10 +151,10 @@ secrecy.
   out six chores, with their planning and shopping, among four people.
 - That each form, and `u` after any other changes, changes what it says and nothing more, which is
   compared with a plain model.
-- What the screens and the week's list show, including which jobs overlap and how many covers ended.
-  The board and the trades don't yet mark a chore that overlaps a turn that its owner is covering.
-- The names on the week's list, the board's count, overlapping turns, who `f` chooses and how many
-  turns a taker would miss, which are compared with models that go minute by minute.
+- What the screens and the week's list show, including how many covers ended.
+- The names on the week's list, the board's count, the `!` on the board, in a trade and beside
+  someone who could cover, who `f` chooses and how many turns a taker would miss, which are compared
+  with models that go minute by minute.
 - Reading and writing dates, and which day of the week each is.
 - That boards from earlier versions open with no trips or covers, and give the same list.
 - That damage to more than one byte is noticed, such as a file that's cut short.

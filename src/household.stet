@@ -90,18 +90,6 @@ pub fn Household.lanes(self) -> List<Lane> {
   lanes
 }
 
-// Returns another job that needs this one's owner at the same time. It may be in the same chore.
-pub fn Household.clash(self, id: ChoreId, job: Size) -> read Job? {
-  schedule = @chore(id).jobs[job].schedule
-  for owned in @chores_of(try @owners.get(id)) {
-    for at, other in @chore(owned).jobs {
-      if (owned, at) != (id, job) and other.schedule.overlaps(schedule) { return other }
-    }
-  }
-
-  none
-}
-
 pub spec fn is_turn(all_chores: Map<ChoreId, Chore>, turn: Turn) -> Bool {
   all_chores.get(turn.chore) is some(chore)
     and chore.jobs.get(turn.job) is some(job)

@@ -23,8 +23,8 @@ fn job_text(house: Household, turn: Turn) -> Text {
   "{job.label()}{parent} ({job.schedule.minutes} min)"
 }
 
-fn turn_line(house: Household, turn: Turn) -> Text {
-  claim result.ends_with(" !") == (house.doer(turn) is some(id) and rota.is_busy_for(house, id, turn))
+fn turn_line(house: Household, turn: Turn, is_marked: Bool) -> Text {
+  claim result.ends_with(" !") == is_marked
 
   who: Text = match house.duty(turn) {
     :owner(id) => house.person(id).name
@@ -33,7 +33,8 @@ fn turn_line(house: Household, turn: Turn) -> Text {
     :unclaimed => "UNCLAIMED"
   }
 
-  "  [ ] {start_text(house, turn)}  {who} - {job_text(house, turn)}"
+  mark = if is_marked { " !" } else { "" }
+  "  [ ] {start_text(house, turn)}  {who} - {job_text(house, turn)}{mark}"
 }
 
 // Names a turn away from its place in the list.
@@ -62,6 +63,12 @@ pub fn title(monday: Date) -> Text {
 
 pub data Line { text: Text, turn: Turn? = none }
 
+spec fn is_marked_rightly(house: Household, line: Line) -> Bool {
+  if line.turn is some(turn) {
+    line.text.ends_with(" !") == rota.is_double_booked(house, turn)
+  }
+}
+
 // Returns the lines below the title.
 pub fn lines(house: Household, monday: Date) -> List<Line> {
   // Each of the week's turns has one line, and no other turn has any.
@@ -71,8 +78,12 @@ pub fn lines(house: Household, monday: Date) -> List<Line> {
       == if is_this_week and is_turn(house.chores, turn) { 1 } else { 0 }
   }
 
+  claim every line in result { is_marked_rightly(house, line) }
+
+  marked = rota.double_booked(house, monday.day_number())
   var list = opening_lines(house, monday)
   for offset in 0..7 {
+    invariant every line in list { is_marked_rightly(house, line) }
     invariant every turn: Turn {
       is_done = monday.day_number() <= turn.day < monday.day_number() + offset
       list.count(line => line.turn == turn)
@@ -80,7 +91,7 @@ pub fn lines(house: Household, monday: Date) -> List<Line> {
     }
 
     start_section(edit list, heading(Day.all[offset], monday))
-    list.append(day_lines(house, monday.day_number() + offset))
+    list.append(day_lines(house, monday.day_number() + offset, marked))
   }
 
   list
@@ -100,15 +111,23 @@ fn opening_lines(house: Household, monday: Date) -> List<Line> {
   list
 }
 
-fn day_lines(house: Household, day: DayNumber) -> List<Line> {
+fn day_lines(house: Household, day: DayNumber, marked: Set<Turn>) -> List<Line> {
   claim every turn: Turn {
     result.count(line => line.turn == turn)
       == if turn.day == day and is_turn(house.chores, turn) { 1 } else { 0 }
   }
 
+  claim every line in result {
+    if line.turn is some(turn) {
+      turn.day == day
+        and is_turn(house.chores, turn)
+        and line.text.ends_with(" !") == marked.has(turn)
+    }
+  }
+
   turns = rota.turns_on(house, day)
   if turns.is_empty() { return [Line { text: "  Nothing to do" }] }
-  turns.map(turn => Line { text: turn_line(house, turn), turn })
+  turns.map(turn => Line { text: turn_line(house, turn, marked.has(turn)), turn })
 }
 
 fn start_section(edit list: List<Line>, name: Str) {

@@ -63,7 +63,7 @@ pub fn App.show(edit self, today: Date) {
   if @board.carrying_warning(today) is some(warning) {
     ui.text(warning, style: styles.warning)
   } else if @board.notice.is_empty() {
-    ui.label(board_view.detail(@board))
+    board_view.show_detail(@board, today)
   } else {
     ui.text(@board.notice, style: styles.warning)
   }

@@ -7,13 +7,14 @@ import ../people { PersonId }
 import ../rota
 import ../schedule_text
 import ../week
-import ./board { Board, Card, cards }
+import ./board { Board, Card, cards, overlapping_jobs }
 import ./styles
 
 const min_lane_width = 20
 const min_name_width = 9
 const bar_width = 17  // for a load's number and its bar
 const card_height = 2
+const max_detail_rows = 3
 
 pub fn show(state: Board, today: Date) {
   ui.with_size((columns, rows) => {
@@ -75,8 +76,8 @@ fn lanes(state: Board, today: Date, per_page: Size) {
   })
 
   ui.row(height: :fill, () => {
-    lane_panel(state, all[0], state.lane == 0)
-    for at in first..end { lane_panel(state, all[at], state.lane == at) }
+    lane_panel(state, all[0], state.lane == 0, today)
+    for at in first..end { lane_panel(state, all[at], state.lane == at, today) }
     if first > 1 {
       for _ in end..first + per_page { ui.spacer() }
     }
@@ -95,7 +96,7 @@ fn cover_count(house: Household, today: Date) {
   })
 }
 
-fn lane_panel(state: Board, lane: Lane, is_current: Bool) {
+fn lane_panel(state: Board, lane: Lane, is_current: Bool, today: Date) {
   title = "{if is_current { "▸ " } else { "" }}{state.lane_name(lane.owner)}"
   border = Style { color: styles.lane_color(lane.owner), bold: is_current }
   ui.panel(title, width: :fill, height: :fill, border_style: border, () => {
@@ -110,7 +111,8 @@ fn lane_panel(state: Board, lane: Lane, is_current: Bool) {
       first = if is_current { state.row / per_page * per_page } else { 0 }
       end = min(first + per_page, stack.size)
       for at in first..end {
-        show_card(state, stack[at], is_current and at == state.row and state.carried is none)
+        is_selected = is_current and at == state.row and state.carried is none
+        show_card(state, stack[at], is_selected, today)
       }
 
       if stack.size > per_page {
@@ -134,7 +136,7 @@ fn lane_summary(state: Board, lane: Lane) {
   })
 }
 
-fn show_card(state: Board, card: Card, is_selected: Bool) {
+fn show_card(state: Board, card: Card, is_selected: Bool, today: Date) {
   jobs = state.house.chore(card.chore).jobs
   (branch, stem) = if card.job == 0 {
     ("", " ")
@@ -153,7 +155,7 @@ fn show_card(state: Board, card: Card, is_selected: Bool) {
 
   ui.label("{branch}{job.label()}", style: style)
   start = schedule_text.start_text(job.schedule)
-  if state.house.clash(card.chore, card.job) is not none {
+  if not overlapping_jobs(state.house, card, today).is_empty() {
     ui.label("{if card.job == 0 { "" } else { stem }}! {start}", style: styles.warning)
   } else {
     ui.label("{stem}{start}", style: styles.muted)
@@ -161,15 +163,21 @@ fn show_card(state: Board, card: Card, is_selected: Bool) {
 }
 
 // Spells out the selected job, which its lane may be too narrow for.
-pub fn detail(state: Board) -> Text {
+pub fn show_detail(state: Board, today: Date) {
   if state.carried is some(id) {
-    return "Use ← and → to carry {state.house.chore(id).title()} to a lane."
+    return ui.label("Use ← and → to carry {state.house.chore(id).title()} to a lane.")
   }
 
-  if state.house.chores.is_empty() { return "Press a to add a person, or c to add a chore." }
-  card = state.card() else return ""
+  if state.house.chores.is_empty() {
+    return ui.label("Press a to add a person, or c to add a chore.")
+  }
+
+  card = state.card() else return ui.label("")
   job = state.house.chore(card.chore).jobs[card.job]
   text = "{job.label()} · {schedule_text.full_text(job.schedule)}"
-  other = state.house.clash(card.chore, card.job) else return text
-  "{text} · this job overlaps {other.label()}"
+  others = overlapping_jobs(state.house, card, today)
+  if others.is_empty() { return ui.label(text) }
+  ui.column(height: :at_most(max_detail_rows), () => {
+    ui.text("{text} · this job overlaps {others.join(", ")}")
+  })
 }

@@ -8,7 +8,7 @@ import ../people { PersonId }
 import ../search
 import ../trades { Trade }
 import ../undo { Placing, Undo }
-import ./board { Board, chore_name, missed_turns }
+import ./board { Board, Card, chore_name, missed_turns, overlapping_jobs }
 import ./styles
 
 // The column of names grows to fit them, up to this width. A longer one wraps.
@@ -78,8 +78,9 @@ fn Offers.show_offer(self, at: Size, house: Household, today: Date) {
   for handover in trade.handovers {
     name = house.person(handover.to).name
     for job, taken in house.chore(handover.chore).jobs {
-      other = after.clash(handover.chore, job) else continue
-      ui.text("  ! {name}'s {taken.label()} would overlap {other.label()}.", style: styles.warning)
+      for other in overlapping_jobs(after, Card { chore: handover.chore, job }, today) {
+        ui.text("  ! {name}'s {taken.label()} would overlap {other}.", style: styles.warning)
+      }
     }
 
     if missed_turns(house, handover.chore, handover.to, today) is some(warning) {

@@ -82,3 +82,12 @@ test "an overlap that a move or an undo brings about is marked" {
 
   expect user.marked_job("Cook dinner") is not none and listed(user.house(), 8, "!").size == 2
 }
+
+test "a job that overlaps both a cover and another in its lane names them both" {
+  var user = Driver(sample.family())
+  user.cover_on_monday("Book it", "Lakshmi")
+  user.go_to_job("Cook dinner")
+  _ = user.press("sCurd and coriander\rtue\r19:30\r10\r")
+  user.go_to_job("Cook dinner")
+  expect user.read("").contains("this job overlaps Plan: Book it, Buy: Curd and coriander")
+}
