@@ -1,5 +1,5 @@
 import ../fixtures { sample_without }
-import ./driver { Driver, down }
+import ./driver { Driver, down, escape, right }
 
 test "trips may overlap or be past, and are listed in order of leaving" {
   var user = Driver(sample_without("Lakshmi"))
@@ -27,4 +27,12 @@ test "the unclaimed lane has no trips" {
   var user = Driver(sample_without("Lakshmi"))
   _ = user.press("o")
   expect user.state.dialog is none
+}
+
+test "removing a trip says first how many covers that ends, if any" {
+  var user = Driver(sample_without("Lakshmi"))
+  user.go_to_lane("Lakshmi")
+  expect not user.read("ox").contains("This ends")
+  _ = user.press("{escape}w{right}f\r{escape}")
+  expect user.read("ox").contains("This ends 5 covers.")
 }
