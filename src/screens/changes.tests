@@ -220,13 +220,29 @@ fn Family.toggle_a_day(edit self) {
   for hour in day * 24..day * 24 + 24 { hours[hour] = was_away }
 }
 
+// The screen is asking about a change to a trip, which the model has made. Until y, nothing has
+// changed, whatever else is pressed, and the screen says how many covers would end.
+fn Family.agree_to_trip(edit self, before: Household) {
+  ended = before.covers.size - @model.cover_count()
+  for keys in ["", "\r", " ", "x", "u"] {
+    screen = @user.read(keys)
+    expect @user.house() == before and screen.contains("This ends") == (ended > 0)
+    expect ended == 0 or screen.contains("This ends {ended.with_noun("cover", "covers")}.")
+  }
+
+  @press("y")
+}
+
 // Trips fall in the first three weeks of March 2027. One that doesn't end later is refused.
 fn Family.add_trip(edit self) {
   (at, from_day) = (@go_to_person(), @dice.between(1, 14))
   (from_hour, until_day, until_hour) = (@dice.below(24), from_day + @dice.below(6), @dice.below(24))
+  before = @user.house()
   @press("oa{from_day} March 2027\r{from_hour}\r{until_day} March 2027\r{until_hour}\r")
   if (from_day, from_hour) >= (until_day, until_hour) { return @press(escape) }
   @model.people[at].trips.push(trip(from_day, from_hour, until_day, until_hour))
+  @model.end_lapsed_covers()
+  if @model.cover_count() < before.covers.size { @agree_to_trip(before) }
 }
 
 fn Family.remove_trip(edit self) {
@@ -234,7 +250,8 @@ fn Family.remove_trip(edit self) {
   listed = @model.people[at].trips.sorted_by(each => each.from)
   if listed.is_empty() { return }
   row = @dice.below(listed.size)
-  @press("o{down.repeat(row)}xy")
+  before = @user.house()
+  @press("o{down.repeat(row)}x")
   edit person = @model.people[at]
   _ = person.trips.remove(person.trips.find(listed[row]) else panic("it was listed"))
   for edit chore in @model.chores {
@@ -245,6 +262,8 @@ fn Family.remove_trip(edit self) {
       })
     }
   }
+
+  @agree_to_trip(before)
 }
 
 // Gives one of next week's turns to any of the people who are in for it, or clears its cover.
@@ -448,6 +467,12 @@ fn Family.check(edit self, step: fn(edit Family)) {
 test "each change does what its screen says, and leaves everything else alone" (seed: u64) {
   var family = Family(seed)
   for _ in 0..30 { family.check((edit it) => it.take_a_step()) }
+}
+
+test "a trip ends covers only once it has said how many, and y is pressed" (seed: u64) {
+  var family = Family(seed)
+  for _ in 0..4 { family.check((edit it) => it.add_trip()) }
+  for _ in 0..6 { family.check((edit it) => it.remove_trip()) }
 }
 
 // The taker covers all that they can of one chore, so that there's much to bring back.
