@@ -23,6 +23,7 @@
 12. A trade is never half undone.
 13. When `q` quits, the board that I was looking at is the one that opens next.
 14. A week's list marks exactly the turns whose person has another at the same time.
+15. A trip ends no cover until I've been told how many, and agreed.
 
 ## Other rules
 - Loads are exact and public, the week's too. Acting for someone needs no PIN, and nor does `u`.

@@ -49,6 +49,9 @@ A *turn* is one job on one date. If a trip keeps its owner from any of it, the w
 | Enter | Choose who covers the turn, from everyone who's in. `!` marks an overlapping turn. There, `x` clears the cover, and so does choosing the owner. |
 | `f` | Propose cover for the week's turns that have nobody, from today on. Enter accepts it all. |
 
+If adding or removing a trip would end covers, the screen first says how many, and only `y` goes
+ahead. Escape or `n` keeps the covers, and leaves a new trip's form as it was typed.
+
 A line of the week's list ends with `!` if its person will really do another turn that overlaps it.
 On the board, a job has `!` if it overlaps another in its lane, or if a turn of it that its owner
 will do, from today on, overlaps one that they cover. Selecting it names the other jobs.
@@ -151,6 +154,7 @@ secrecy.
   out six chores, with their planning and shopping, among four people.
 - That each form, and `u` after any other changes, changes what it says and nothing more, which is
   compared with a plain model.
+- That a trip ends no cover until it has said how many and `y` is pressed, by the same model.
 - What the screens and the week's list show, including how many covers ended.
 - The names on the week's list, the board's count, the `!` on the board, in a trade and beside
   someone who could cover, who `f` chooses and how many turns a taker would miss, which are compared

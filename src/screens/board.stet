@@ -57,6 +57,14 @@ pub fn missed_turns(house: Household, id: ChoreId, taker: PersonId, today: Date)
   "{person.name} would miss {count.with_noun("turn", "turns")} of {chore_name(house, id)}, from today on."
 }
 
+// Tries a change on a copy of the household, and says how many covers it ends, if it ends any.
+pub fn ending_covers(house: Household, change: fn(edit Household)) -> Text? {
+  var after = copy house
+  change(edit after)
+  count = house.covers.size - after.covers.size
+  if count == 0 { none } else { "This ends {count.with_noun("cover", "covers")}." }
+}
+
 pub data Board {
   house: Household,
   // The cursor, as a position in the household's lanes, and one in that lane's cards.

@@ -44,7 +44,7 @@ test "Enter accepts it all, and the unclaimed chores stay unclaimed" {
 test "a coverer's own trip ends the cover that it touches, and the screen says so" {
   var user = after_filling()
   user.go_to_lane("Ananya")
-  expect user.read("oa13 March 2027\r19\r13 March 2027\r20\r").contains(" 1 cover ended.")
+  expect user.read("oa13 March 2027\r19\r13 March 2027\r20\ry").contains(" 1 cover ended.")
   expect listed(user.house(), 8, "NEEDS COVER") == ["Sat 19:00  NEEDS COVER - Cook dinner (50 min)"]
   screen = user.read("w{right}")
   expect screen.contains("Ananya 680 ") and not screen.contains("ended")

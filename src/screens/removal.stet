@@ -1,7 +1,8 @@
 // Asks before a job, a person or a trip is removed, since that can't be undone.
 import extra/term_ui as ui
 import ../people { PersonId }
-import ./board { Board, Card }
+import ./board { Board, Card, ending_covers }
+import ./styles
 
 pub type Removal = job(Card) | person(PersonId) | trip(PersonId, Size)
 
@@ -10,6 +11,7 @@ pub fn Removal.show(self, edit state: Board) -> Bool {
   var is_done = false
   ui.dialog("remove", "Remove?", gap: 1, () => {
     ui.text(@question(state))
+    if @warning(state) is some(warning) { ui.text(warning, style: styles.warning) }
     if ui.is_pressed(:char('y'), help: "remove") {
       @carry_out(edit state)
       is_done = true
@@ -33,6 +35,11 @@ fn Removal.question(self, state: Board) -> Text {
       "Remove {jobs[card.job].label()}{nested}?"
     }
   }
+}
+
+fn Removal.warning(self, state: Board) -> Text? {
+  :trip(id, at) = self else return none
+  ending_covers(state.house, (edit house) => house.remove_trip(id, at))
 }
 
 fn Removal.carry_out(self, edit state: Board) {

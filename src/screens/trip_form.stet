@@ -3,14 +3,21 @@ import extra/term_ui as ui
 import ../people { PersonId }
 import ../schedule_text
 import ../trips { DatedHour, Trip }
-import ./board { Board }
+import ./board { Board, ending_covers }
 import ./fields { Mistake, field }
 import ./styles
 
 // What's been typed for one end of the trip.
 data End { date: Text = "", hour: Text = "" }
 
-pub type TripForm { person: PersonId, from: End = End {}, until: End = End {}, problem: Text = "" }
+pub type TripForm {
+  person: PersonId,
+  from: End = End {},
+  until: End = End {},
+  problem: Text = "",
+  // A trip that would end covers waits here for a yes.
+  unconfirmed: Trip? = none,
+}
 
 pub fn TripForm.new(person: PersonId) -> TripForm { TripForm { person } }
 
@@ -22,8 +29,10 @@ pub fn TripForm.show(edit self, edit state: Board) -> Bool {
     if field("Leave at", edit @from.hour, "a whole hour: 19:00 or 7pm") { ui.focus("Back on") }
     if field("Back on", edit @until.date, "14 March 2027") { ui.focus("Back at") }
     if field("Back at", edit @until.hour, "18:00 or 6pm") {
-      is_done = true
-      @submit(edit state) catch mistake { (@problem, is_done) = (mistake.point_out(), false) }
+      is_done = @submit(edit state) catch mistake {
+        @problem = mistake.point_out()
+        false
+      }
     }
 
     ui.label(@problem, style: styles.problem)
@@ -32,7 +41,29 @@ pub fn TripForm.show(edit self, edit state: Board) -> Bool {
     ui.key_help()
   })
 
-  is_done
+  if @unconfirmed is some(trip) { @confirm(trip, edit state) } else { is_done }
+}
+
+// Asks on top of the form, which stays as it was typed. Returns true once the trip has been added.
+fn TripForm.confirm(edit self, trip: Trip, edit state: Board) -> Bool {
+  var is_added = false
+  ui.dialog("add trip", "Add?", width: :fixed(64), gap: 1, () => {
+    ui.text("Add {state.lane_name(@person)}'s trip\n{trip.describe()}?")
+    if @warning(trip, state) is some(warning) { ui.text(warning, style: styles.warning) }
+    if ui.is_pressed(:char('y'), help: "add") {
+      @add(trip, edit state)
+      is_added = true
+    }
+
+    if ui.is_pressed(:escape, help: "back") or ui.is_pressed(:char('n')) { @unconfirmed = none }
+    ui.key_help()
+  })
+
+  is_added
+}
+
+fn TripForm.warning(self, trip: Trip, state: Board) -> Text? {
+  ending_covers(state.house, (edit house) => house.add_trip(@person, trip))
 }
 
 fn End.parse(self, date_field: Str, hour_field: Str) -> DatedHour {
@@ -52,7 +83,8 @@ fn End.parse(self, date_field: Str, hour_field: Str) -> DatedHour {
   fail Mistake { field: hour_field, message: "Give a whole hour, such as 19:00 or 7pm." }
 }
 
-fn TripForm.submit(self, edit state: Board) {
+// Returns true if the trip was added, and false if it has to be asked about first.
+fn TripForm.submit(edit self, edit state: Board) -> Bool {
   from = @from.parse("Leave on", "Leave at")
   until = @until.parse("Back on", "Back at")
   if until <= from {
@@ -60,6 +92,16 @@ fn TripForm.submit(self, edit state: Board) {
   }
 
   trip = Trip { from, until }
+  if @warning(trip, state) is not none {
+    (@unconfirmed, @problem) = (trip, "")
+    return false
+  }
+
+  @add(trip, edit state)
+  true
+}
+
+fn TripForm.add(self, trip: Trip, edit state: Board) {
   state.house.add_trip(@person, trip)
   state.notice = "{state.lane_name(@person)} is away {trip.describe()}."
 }
