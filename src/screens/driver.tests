@@ -20,14 +20,22 @@ pub const ctrl_z = "\x1a"
 // This adds a week's trip from the Driver's today, for the person whose lane it's typed in.
 pub const go_away = "oa1 March 2027\r1\r8 March 2027\r1\r"
 
-pub type Driver { pub state: App, pub today: Date, session: ui.Session }
+pub type Driver {
+  pub state: App,
+  pub today: Date,
+  pub save_problem: Text? = none,
+  session: ui.Session,
+}
 
 pub fn Driver.new(take house: Household, size: (Int, Int) = (80, 24)) -> Driver {
   Driver { state: App(house), today: march_date(1), session: ui.Session.new(size) }
 }
 
 fn Driver.render(edit self) -> tui.Frame {
-  @session.render((edit provider) => with ui.View = edit provider { @state.show(@today) })
+  @session.render((edit provider) => with ui.View = edit provider {
+    @state.show(@today)
+    if @save_problem is some(problem) { @state.show_problem(problem) }
+  })
 }
 
 // Types the keys, and returns what's then on the screen. An Escape here is a key of its own, as if
