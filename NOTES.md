@@ -41,6 +41,8 @@
   only between people who have rated all of it. It can still be moved by hand.
 - A suggested trade moves two or three chores, and never an unclaimed one. The list has each chore's
   best trade, by the total that it takes off the loads, with the best first.
+- A trade that doesn't fit on the screen is shown a page at a time. Enter makes it from any page. A
+  word is split only if it's wider than the list.
 - A trade says whose load gets lighter, but not by how much. Anyone at the keyboard can make it.
 - A turn is one job, planning and shopping included, on the date when it starts. All times are by
   the wall clock. Someone is in for a turn if their usual hours include every minute of it and their

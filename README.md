@@ -20,6 +20,9 @@ list.
     tmp/main tmp/demo --sample    # a made-up family, in which everyone's PIN is 1234
     tmp/main ~/chores             # your own, saved in that folder as it changes
 
+The smallest screen is 30 columns by 16 rows. From that size up, all of a trade can be read before
+it's made.
+
 | Key | What it does |
 |-|-|
 | arrows | Go from lane to lane, and from job to job. |
@@ -30,7 +33,7 @@ list.
 | `e`, `x` | Edit or remove the selected job. |
 | `r` | Rate the jobs behind a PIN, from 1 (enjoy it) to 5 (dread it). |
 | Space | Pick a chore up, and put it down in another lane. It skips anyone whose usual hours don't fit, and says how many turns a trip would make its taker miss. |
-| `t` | See helpful trades among two or three people, and make one. |
+| `t` | See helpful trades among two or three people, and make one. If part of the selected trade is hidden, the screen says so, and Space shows the rest. |
 | `u` | Undo the last move or trade, and bring back the covers that it ended. There's one step, which a restart forgets. Whatever else was done since stays done. |
 | `w` | See the week's list and loads. There, `s` saves the list in the folder, as in `week-2027-01-04.txt`. |
 | `?`, `q` | List the keys, or quit. |
@@ -159,6 +162,7 @@ secrecy.
 - The names on the week's list, the board's count, the `!` on the board, in a trade and beside
   someone who could cover, who `f` chooses and how many turns a taker would miss, which are compared
   with models that go minute by minute.
+- That every word of a trade can be read, on screens from 30 by 16 up.
 - Reading and writing dates, and which day of the week each is.
 - That boards from earlier versions open with no trips or covers, and give the same list.
 - That damage to more than one byte is noticed, such as a file that's cut short.

@@ -119,7 +119,8 @@ fn erase_screen() {
 fn State.show(edit self, path: Path, today: Date) {
   claim before ui.quit() { last State.save returned _ }
 
-  @screen.show(today)
+  problem = @save_problem.map(reason => "Not saved: {reason}. Still trying. Ctrl-C quits anyway.")
+  @screen.show(today, problem)
   if @screen.week_to_save.take() is some(monday) { @save_list(path, monday) }
 
   is_quitting = replace(edit @screen.wants_to_quit, false)
@@ -137,11 +138,7 @@ fn State.show(edit self, path: Path, today: Date) {
     false
   })
 
-  if @save_problem is some(problem) {
-    @screen.show_problem("Not saved: {problem}. Still trying. Ctrl-C quits anyway.")
-  } else if is_quitting {
-    ui.quit()
-  }
+  if is_quitting and @save_problem is none { ui.quit() }
 }
 
 fn run_on_terminal(edit state: State, path: Path) -> ui.Ending {

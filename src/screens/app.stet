@@ -39,7 +39,7 @@ pub data App {
 
 pub fn App.new(take house: Household) -> App { App { board: Board { house } } }
 
-pub fn App.show(edit self, today: Date) {
+pub fn App.show(edit self, today: Date, save_problem: Text?) {
   ui.intercept_keys(event => {
     // A notice stays until the next key.
     @board.notice.clear()
@@ -76,19 +76,24 @@ pub fn App.show(edit self, today: Date) {
   if ui.is_pressed(:right) { @board.move_right(1) }
   if @board.carried is none { @board_keys(today) } else { @carrying_keys() }
   if @dialog is none { ui.key_help() } else { ui.label("") }
-  @show_dialog(today)
+  @show_dialog(today, save_problem)
+  if save_problem is some(message) { @show_problem(message) }
 
   // No other change both begins a cover and ends one, so this counts them for every screen.
   @board.report_ended_covers(covers_before - @board.house.covers.size)
 }
 
-// Call this after `show`. A dialog may fill the screen, so the message then goes on top of it.
-pub fn App.show_problem(self, message: Str) {
-  if @dialog is none { return ui.text(message, style: styles.problem) }
-  ui.overlay(:bottom_left, width: :fill, () => ui.text(message, style: styles.problem))
+// A dialog may fill the screen, so the message then goes on top of it. The trades make room for it
+// instead, since it mustn't hide a warning.
+fn App.show_problem(self, message: Str) {
+  match @dialog {
+    none => ui.text(message, style: styles.problem)
+    some(:offers(_)) => {}
+    else => ui.overlay(:bottom_left, width: :fill, () => ui.text(message, style: styles.problem))
+  }
 }
 
-fn App.show_dialog(edit self, today: Date) {
+fn App.show_dialog(edit self, today: Date, save_problem: Text?) {
   edit open = @dialog else return
   is_done = match edit open {
     :job(form) => form.show(edit @board)
@@ -101,7 +106,7 @@ fn App.show_dialog(edit self, today: Date) {
     :trip(form) => form.show(edit @board)
     :removal(question) => question.show(edit @board)
     :ratings(screen) => screen.show(edit @board.house)
-    :offers(screen) => screen.show(edit @board, today)
+    :offers(screen) => screen.show(edit @board, today, save_problem)
     :week(sheet) => sheet.show(edit @board, today, edit @week_to_save)
     :help => help.show()
   }

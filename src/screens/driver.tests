@@ -33,8 +33,7 @@ pub fn Driver.new(take house: Household, size: (Int, Int) = (80, 24)) -> Driver 
 
 fn Driver.render(edit self) -> tui.Frame {
   @session.render((edit provider) => with ui.View = edit provider {
-    @state.show(@today)
-    if @save_problem is some(problem) { @state.show_problem(problem) }
+    @state.show(@today, @save_problem)
   })
 }
 

@@ -2,45 +2,80 @@
 // would give away how they rate the chores.
 import time { Date }
 import extra/term_ui as ui
-import extra/tui { Style }
 import ../household { Household }
 import ../people { PersonId }
 import ../search
 import ../trades { Trade }
 import ../undo { Placing, Undo }
 import ./board { Board, Card, chore_name, missed_turns, overlapping_jobs }
+import ./offer_layout { Row, Share }
 import ./styles
 
-// The column of names grows to fit them, up to this width. A longer one wraps.
-const max_name_width = 24
+const scrollbar_width = 1
 
-pub type Offers { suggested: List<Trade>, selected: Size = 0 }
+// A trade that's taller than the list is shown a page at a time.
+pub type Offers { suggested: List<Trade>, selected: Size = 0, page: Size = 0 }
 
 pub fn Offers.new(house: Household) -> Offers { Offers { suggested: search.suggest(house) } }
 
 // Returns true when the screen is finished with.
-pub fn Offers.show(edit self, edit state: Board, today: Date) -> Bool {
+pub fn Offers.show(edit self, edit state: Board, today: Date, save_problem: Text? = none) -> Bool {
   var is_done = false
   ui.dialog("trades", "Trades that leave nobody worse off", width: :fill, height: :fill, () => {
-    if @suggested.is_empty() {
-      ui.text("No trade of two or three chores would help anyone without costing someone else.")
-      ui.spacer()
-    } else {
-      @selected =
-        ui.list("trades", @suggested.size, @selected, at => @show_offer(at, state.house, today))
-      if ui.is_pressed(:enter, help: "we agree, so make this trade") {
-        make_trade(@suggested[@selected], edit state)
-        is_done = true
-      }
+    ui.with_size((_, rows) => ui.column(height: :fill, () => {
+      @show_trades(state.house, today)
+      ui.column(height: :at_most(rows / 2), () => {
+        if save_problem is some(problem) { ui.text(problem, style: styles.problem) }
+        remind_to_rate(state.house)
+      })
+    }))
+
+    if not @suggested.is_empty() and ui.is_pressed(:enter, help: "we agree, so make this trade") {
+      make_trade(@suggested[@selected], edit state)
+      is_done = true
     }
 
-    remind_to_rate(state.house)
     if ui.is_pressed(:escape, help: "back") { is_done = true }
     ui.key_help()
   })
 
   is_done
 }
+
+fn Offers.show_trades(edit self, house: Household, today: Date) {
+  if @suggested.is_empty() {
+    ui.text("No trade of two or three chores would help anyone without costing someone else.")
+    return ui.spacer()
+  }
+
+  ui.with_size((columns, height) => {
+    width = max(columns - scrollbar_width, 1)
+    if ui.is_pressed(:char(' ')) { @page += 1 }
+    wanted = ui.list("trades", @suggested.size, @selected, at => {
+      rows = @offer_rows(at, house, today, width)
+      if at == @selected and rows.size > height { return show_page(rows, @page, height) }
+      for row in rows { show_row(row) }
+      if rows.size != height { ui.label("") }
+    })
+
+    if wanted != @selected { (@selected, @page) = (wanted, 0) }
+  })
+}
+
+// The first page comes again after the last.
+fn show_page(rows: [Row], page: Size, height: Size) {
+  per_page = max(height - 1, 1)
+  first = page % rows.size.ceil_div(per_page) * per_page
+  end = min(first + per_page, rows.size)
+  for row in rows[first..end] { show_row(row) }
+  for _ in end..first + per_page { ui.label("") }
+  ui.label(
+    "{if end < rows.size { "▼ More below" } else { "▲ More above" }}: press Space",
+    style: styles.heading,
+  )
+}
+
+fn show_row(row: Row) { ui.styled_text(row, wraps: false) }
 
 fn outcome(trade: Trade, house: Household) -> Household {
   trade.outcome(house) else panic("nothing changes while the trades are shown")
@@ -55,40 +90,33 @@ fn make_trade(trade: Trade, edit state: Board) {
   state.notice = "Traded: {state.placings_text(placings)}."
 }
 
-fn Offers.show_offer(self, at: Size, house: Household, today: Date) {
+fn Offers.offer_rows(self, at: Size, house: Household, today: Date, width: Size) -> List<Row> {
   trade = @suggested[at]
   after = outcome(trade, house)
-  traders = trade.traders()
-  names = traders.map(id => house.person(id).name)
-  ui.label("{at + 1} of {@suggested.size}: {names.join(", ")}", style: styles.heading)
-  var name_width = 12
-  for name in names {
-    name_width = max(name_width, min(tui.display_width(name), max_name_width))
-  }
+  shares = trade.traders().map(person => Share {
+    name: house.person(person).name,
+    text: share_text(trade, person, house),
+    is_lighter: trades.is_lighter(person, house, after),
+  })
 
-  for person in traders {
-    ui.row(gap: 1, padding: (2, 0), () => {
-      ui.text(house.person(person).name, width: :fixed(name_width))
-      ui.text(share_text(trade, person, house), width: :fill)
-      is_lighter = trades.is_lighter(person, house, after)
-      ui.label(if is_lighter { "lighter" } else { "no change" }, style: Style { bold: is_lighter })
-    })
-  }
+  heading = "{at + 1} of {@suggested.size}: {shares.map(share => share.name).join(", ")}"
+  offer_layout.rows(heading, shares, warnings(trade, house, after, today), width)
+}
 
+fn warnings(trade: Trade, house: Household, after: Household, today: Date) -> List<Text> {
+  var found = List<Text>()
   for handover in trade.handovers {
     name = house.person(handover.to).name
     for job, taken in house.chore(handover.chore).jobs {
       for other in overlapping_jobs(after, Card { chore: handover.chore, job }, today) {
-        ui.text("  ! {name}'s {taken.label()} would overlap {other}.", style: styles.warning)
+        found.push("! {name}'s {taken.label()} would overlap {other}.")
       }
     }
 
-    if missed_turns(house, handover.chore, handover.to, today) is some(warning) {
-      ui.text("  {warning}", style: styles.warning)
-    }
+    if missed_turns(house, handover.chore, handover.to, today) is some(text) { found.push(text) }
   }
 
-  ui.label("")
+  found
 }
 
 fn share_text(trade: Trade, person: PersonId, house: Household) -> Text {

@@ -5,17 +5,20 @@ import ../household { Household }
 import ../search
 import ./driver { Driver, down, up }
 
+const more_below = "▼ More below: press Space"
+const more_above = "▲ More above: press Space"
+
 fn words_of(text: Str) -> Text { text.words().list().join(" ") }
 
 // Reads the selected trade as a user would, by pressing the key that the screen names for the rest.
 fn Driver.read_trade(edit self) -> Text {
   var text = @highlighted()
-  while @read("").contains("More below: press Space") {
+  while @read("").contains(more_below) {
     _ = @press(" ")
     text.add(" {@highlighted()}")
   }
 
-  words_of(text)
+  words_of(text.replace(more_below, "").replace(more_above, ""))
 }
 
 test "on a phone's screen, each trade can be read and reached, and Enter makes it" {
@@ -87,7 +90,7 @@ test "every word of every trade can be read whole, and the screen says when some
     is_whole = sorted_words(user.highlighted()) == whole
     expect user.read("").contains("press Space") == not is_whole
     expect sorted_words(user.read_trade()) == whole
-    expect user.read("").contains("More above: press Space") == not is_whole
+    expect user.read("").contains(more_above) == not is_whole
     expect user.read("").contains("Not saved") == is_unsaved
     key = if step < count - 1 { down } else { up }
     _ = (user.press(key), roomy.press(key))
