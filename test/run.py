@@ -135,3 +135,22 @@ os.remove(max(glob.glob("large/week-*.txt")))
 board.press(f"w{RIGHT}s", "Saved")
 board.quit()
 assert open(max(glob.glob("large/week-*.txt"))).read() == text
+
+# The list marks just the turns that overlap. Every job is daily, and ends within its hour.
+turns = [line for line in text.split("Tuesday")[0].splitlines() if "[ ]" in line]
+slots = [line.split(" - ")[0].replace(" (cover)", "") for line in turns]
+for line, slot in zip(turns, slots):
+    assert line.endswith(" !") == ("Person" in slot and slots.count(slot) > 1), line
+assert any(line.endswith(" !") for line in turns)
+
+# A trip says how many covers it would end, and q saves the board again after its file is deleted.
+saved = open("large/household.dat", "rb").read()
+covers = text.count(f"Person {PEOPLE - 1} (cover)")
+board = Board("large")
+board.press("", "Spare")
+board.press(f"{LEFT}oa1 jan 2000\r0\r31 dec 9999\r23\r", f"This ends {covers} covers.")
+board.press("n", "field")
+board.press("\x1b", "trades")
+os.remove("large/household.dat")
+board.quit()
+assert open("large/household.dat", "rb").read() == saved
