@@ -57,7 +57,8 @@ ahead. Escape or `n` keeps the covers, and leaves a new trip's form as it was ty
 
 A line of the week's list ends with `!` if its person will really do another turn that overlaps it.
 On the board, a job has `!` if it overlaps another in its lane, or if a turn of it that its owner
-will do, from today on, overlaps one that they cover. Selecting it names the other jobs.
+will do, from today on, overlaps one that they cover. Selecting it names the other jobs,
+as far as three rows allow.
 
 The week's loads count the turns that each person will really do. Trips and covers don't change the
 lanes, the loads on the board or the trades that are suggested.
@@ -130,9 +131,9 @@ ended, even if a job is removed later.
   every change gets saved, that the right folder stays locked, and that the right households are
   remembered. If the folder is replaced while the board is open, the lock no longer keeps a second
   copy out.
-- `q` quits only after a save that has just written this board or found it in the file, or found no
-  file for a board with nothing entered. It's only tested that `q` does then quit, and that Ctrl-C
-  saves a missing file.
+- `q` quits only if the last save succeeded. A save succeeds only if it wrote the board, found it in
+  the file, or found no file for a board with nothing entered. It's only tested that `q` makes that
+  save itself, in the right folder, and then quits, and that Ctrl-C saves a missing file.
 
 **Checked on every trade,** before it's suggested and again when it's made: it's among two or three
 people, someone's load on the board gets lighter, nobody's gets heavier, each taker's usual hours fit
