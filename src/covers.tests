@@ -1,10 +1,6 @@
 // What becomes of a cover when the household changes around it.
-import ./fixtures { home_except, listed, named, sample_without, trip, turn_of, wedding }
+import ./fixtures { cover, home_except, listed, named, sample_without, trip, turn_of, wedding }
 import ./household { Household }
-
-fn cover(edit house: Household, title: Str, day: Int, name: Str) {
-  house.cover(turn_of(house, title, day), named(house, name))
-}
 
 // Lakshmi is at the wedding, and Ravi cooks Friday's dinner for her.
 fn covered_dinner() -> Household {

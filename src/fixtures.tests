@@ -49,6 +49,11 @@ pub fn turn_of(house: Household, title: Str, day: Int) -> Turn {
   panic("no such job")
 }
 
+// Has the person with this name do that turn.
+pub fn cover(edit house: Household, title: Str, day: Int, name: Str) {
+  house.cover(turn_of(house, title, day), named(house, name))
+}
+
 // Returns the sample, in which one person has gone to the wedding.
 pub fn sample_without(name: Str) -> Household {
   var house = sample.family()

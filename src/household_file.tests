@@ -1,5 +1,5 @@
 import codec
-import ./fixtures { march_date, named, random_house, sample_without, turn_of }
+import ./fixtures { cover, march_date, random_house, sample_without }
 import ./sample
 import ./week_list
 
@@ -26,7 +26,7 @@ test "a household from before there were trips opens with none, and gives the sa
 
 test "trips and covers are saved" {
   var house = sample_without("Lakshmi")
-  house.cover(turn_of(house, "Cook dinner", 12), named(house, "Ravi"))
+  cover(edit house, "Cook dinner", 12, "Ravi")
   expect decode(encode(house)) == house
 }
 

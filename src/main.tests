@@ -3,6 +3,7 @@ import sockets { FakeSignals }
 import system { FakeDisk, FakeEnv, FakeLog, FakeStdin, FakeStdout }
 import unix { FakeTerminal }
 import ./fixtures { person }
+import ./screens/driver { ctrl_c, escape, right }
 
 with Env = FakeEnv { vars: Map(), arguments: ["home", "--sample"] },
   Fs, Disk, FileInfo, FileControl = FakeDisk.new(),
@@ -23,14 +24,14 @@ test "q quits, and the terminal is put back" {
 
 test "Ctrl-C isn't a success" {
   run_as_written()
-  Stdin.after(1s, "\x03")
+  Stdin.after(1s, ctrl_c)
   expect main() == 130
 }
 
 test "after SIGTERM, the last change is saved and the terminal is put back" {
   run_as_written()  // If the signal were lost, the program would rightly keep running.
   Signals.after(1s, :term)
-  Stdin.after(950ms, " \x1b[C ")
+  Stdin.after(950ms, " {right} ")
   _ = main()
   expect Terminal.mode is :normal and Signals.exit_signal == :term
   expect folder.load("home") is some(house) and house.chores_of(none).size == 1
@@ -107,7 +108,7 @@ test "on a full disk, q doesn't quit, and Ctrl-C reports the loss" {
   Fs.free_bytes = 0
   start = Clock.now()
   Stdin.after(1s, "q")
-  Stdin.after(3s, "\x03")
+  Stdin.after(3s, ctrl_c)
   expect main() == 1 and Clock.now() - start >= 3s
   expect Stdout.out.contains("Not saved") and Log.lines.any(line => line.contains("weren't saved"))
 }
@@ -115,24 +116,24 @@ test "on a full disk, q doesn't quit, and Ctrl-C reports the loss" {
 test "an Alt key in a form doesn't hand the rest of the typing to the board" {
   run_as_written()
   Stdin.after(1s, "cWash cr")
-  Stdin.after(2s, "\x1b{each("\x7f", "b", "d", "f")}")
+  Stdin.after(2s, "{escape}{each("\x7f", "b", "d", "f")}")
   Stdin.after(3s, "the mat\r")
-  Stdin.after(4s, "\x03")
+  Stdin.after(4s, ctrl_c)
   expect main() == 130 and folder.load("home") == sample.family()
 }
 
 test "Escape by itself closes a form" {
   run_as_written()
-  Stdin.after(1s, "c\x1b")
+  Stdin.after(1s, "c{escape}")
   Stdin.after(2s, "q")
-  Stdin.after(3s, "\x03")
+  Stdin.after(3s, ctrl_c)
   expect main() == 0
 }
 
 test "next week's list is saved under its Monday's date" {
   run_as_written()
   monday = time.date(Clock.now() + 24h * 7).monday()
-  Stdin.after(1s, "w\x1b[Cs")
+  Stdin.after(1s, "w{right}s")
   Stdin.after(2s, "q")
   expect main() == 0 and Stdout.out.contains("Saved week-{monday}.txt")
   expect io.read_text("home/week-{monday}.txt") == week_list.text(sample.family(), monday)

@@ -7,7 +7,7 @@ import ./household { Household }
 import ./household_file
 import ./main as program
 import ./sample
-import ./screens/driver { Driver, ctrl_c, down, right }
+import ./screens/driver { Driver, ctrl_c, down, keys_to_turn, right }
 
 fn shows(process: HostProcess, text: Str) -> Bool {
   becomes_true(2s, () => {
@@ -23,7 +23,7 @@ fn open_board(expected: Str) -> HostProcess {
   process
 }
 
-const claim_a_chore = " \x1b[C "
+const claim_a_chore = " {right} "
 
 test "a second copy is kept out, and a change outlives a kill" with scenarios {
   scenarios.run(program.main, autostart: false, () => {
@@ -101,7 +101,12 @@ fn saved_household() -> Household? {
 
 // Each of these begins and ends in Nanamma's lane, and changes the household.
 const changes: List<Text> = [
-  "n!\r", "hd\r", "cMilk\rsun\r6\r5\r\x1b[C", "aLatha\rXy\x1b[C", "r1234\r2\r", "t\r",
+  "n!\r",
+  "hd\r",
+  "cMilk\rsun\r6\r5\r{right}",
+  "aLatha\rXy{right}",
+  "r1234\r2\r",
+  "t\r",
 ]
 
 test "the file keeps up with the board, faster than anyone can press another key" with scenarios {
@@ -145,8 +150,9 @@ test "after a restart, the saved list has the trip and the cover" with scenarios
     _ = tasks.sleep(march_date(1).start_of_day() + 12h - Clock.now())
     kill_after_entering(open_board("2 chores"), "{right.repeat(3)}{wedding_but_for_enter}")
 
-    // Friday's dinner is the week's 49th turn, and Ravi is the third who's in for it.
-    kill_after_entering(open_board("5 turns need cover"), "w{right}{down.repeat(48)}\r{down}{down}")
+    // Ravi is the third who's in for Friday's dinner.
+    to_dinner = keys_to_turn(sample.family(), "Cook dinner", 12)
+    kill_after_entering(open_board("5 turns need cover"), "w{right}{to_dinner}\r{down}{down}")
     process = open_board("4 turns need cover")
     process.type_text("w{right}s")
     expect shows(process, "Saved")

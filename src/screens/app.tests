@@ -1,6 +1,6 @@
 import bytes
 import ../fixtures { person, rated_house }
-import ./driver { Driver, escape, go_away }
+import ./driver { Driver, clear_field, down, escape, go_away, left, right, up }
 
 test "an empty board says how to begin, and the help lists the keys" {
   var user = Driver(Household())
@@ -10,12 +10,11 @@ test "an empty board says how to begin, and the help lists the keys" {
 }
 
 // Single keys, and whole forms, which single keys would seldom complete.
-const gestures: List<Text> = [
-  "\x1b[A", "\x1b[B", "\x1b[C", "\x1b[D", "\x1b", "\r", "\t", " ", "?", "e", "h", "r", "t", "w",
-  "n", " \x1b[C ", " \x1b[D ", "xy", "Xy", "t\r", "aLatha\r", "hd\r", "ha\r",
-  "cMilk\rsun\r23:30\r60\r", "sOkra\rmon\r1\r30\r", "pMenu\rtue\r2\r5\r", "e\r\r\x152\r\r",
-  "r1234\r1234\r513\x1b", "o", "oxy", "w\r\r", "w\rx", "wf\r", "u",
-] + [go_away]
+const gestures: List<Text> = [up, down, right, left, escape]
+  + ["\r", "\t", " ", "?", "e", "h", "r", "t", "w", "n", " {right} ", " {left} ", "xy", "Xy", "t\r"]
+  + ["aLatha\r", "hd\r", "ha\r", "cMilk\rsun\r23:30\r60\r", "sOkra\rmon\r1\r30\r"]
+  + ["pMenu\rtue\r2\r5\r", "e\r\r{clear_field}2\r\r", "r1234\r1234\r513{escape}"]
+  + ["o", "oxy", "w\r\r", "w\rx", "wf\r", "u", go_away]
 
 test "whatever is pressed, each chore is in one lane, and the household can be saved" (
   choices: List<u8>,
@@ -34,7 +33,7 @@ test "whatever is pressed, each chore is in one lane, and the household can be s
 
 test "every dialog can be drawn on a cramped screen" {
   var user = Driver(rated_house([[5, 1], [1, 5]], [0, 1]), each((0, 0), (3, 2), (24, 6)))
-  _ = user.press(driver.right)
+  _ = user.press(right)
   for keys in ["t", "w", "h", "e", "n", "x", "?", "o", "oa", "r", "r1234\r1234\r"] {
     _ = user.press(keys)
     expect user.state.dialog is not none
@@ -45,6 +44,6 @@ test "every dialog can be drawn on a cramped screen" {
 
 test "a turn can be covered on a cramped screen" {
   var user = Driver(rated_house([[5, 1], [1, 5]], [0, 1]), each((0, 0), (3, 2), (24, 6)))
-  for keys in ["w", "\r", driver.down, "\r", "f", "\r", escape] { _ = user.press(keys) }
+  for keys in ["w", "\r", down, "\r", "f", "\r", escape] { _ = user.press(keys) }
   expect user.house().covers.size == 1 and user.state.dialog is none
 }

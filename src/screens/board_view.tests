@@ -2,7 +2,7 @@ import ../fixtures {
   is_double_booked, march_date, monday_chore, random_house, rated_house, sample_without, trip,
 }
 import ../sample
-import ./driver { Driver, down, left, right, up }
+import ./driver { Driver, down, left, right, up, words_of }
 
 test "everyone's load and the unclaimed chores are in view from every lane" {
   house = sample.family()
@@ -45,7 +45,7 @@ test "each job is drawn once, under its owner's name or under Unclaimed" {
 }
 
 test "each load is beside its owner's name" {
-  words = Driver(sample.family()).press("").words().list().join(" ")
+  words = words_of(Driver(sample.family()).press(""))
   for load in ["Nanamma 735", "Thatha 600", "Lakshmi 2430", "Suresh 1395", "Arjun 560"] {
     expect words.contains("{load} ■")
   }

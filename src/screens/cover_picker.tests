@@ -1,7 +1,7 @@
-import ../fixtures { listed, monday_chore, named, sample_without, trip, turn_of }
+import ../fixtures { cover, listed, monday_chore, named, sample_without, trip }
 import ../sample
 import ../week { Schedule }
-import ./driver { Driver, down, escape, right }
+import ./driver { Driver, down, escape, right, words_of }
 
 // Opens the picker for a turn of the week of 8 March: the nth whose line has this text.
 fn picking(house: Household, text: Str, nth: Int = 1) -> Driver {
@@ -17,9 +17,7 @@ fn offered(edit user: Driver) -> List<Text> {
   screen = user.press("")
   rows = screen.lines()
   top = rows.find_where(row => row.contains("Who will do it?")) else panic("the picker is open")
-  inside = rows[top + 3..].map(
-    row => "{row.split_text("│").get(2) else ""}".trim().words().list().join(" ")
-  )
+  inside = rows[top + 3..].map(row => words_of(row.split_text("│").get(2) else ""))
   copy inside[..inside.find("") else panic("there's a gap above the keys")]
 }
 
@@ -43,7 +41,7 @@ test "someone who has an overlapping turn is marked, and can still be chosen" {
 
 test "the mark goes by who will really do the other turn" {
   var house = sample_without("Lakshmi")
-  house.cover(turn_of(house, "Sweep and mop", 13), named(house, "Arjun"))
+  cover(edit house, "Sweep and mop", 13, "Arjun")
   var user = picking(house, "NEEDS COVER - Pack tiffins")
   expect offered(edit user).filter(row => row.contains("!")) == ["Arjun ! has another turn then"]
 }

@@ -3,8 +3,9 @@ import tasks
 import time { Date }
 import extra/term_ui as ui
 import extra/tui
-import ../fixtures { march_date, named, turn_of }
+import ../fixtures { cover, march_date, named, turn_of }
 import ../household { Household }
+import ../rota
 import ./app { App }
 import ./board { Card }
 
@@ -19,6 +20,15 @@ pub const ctrl_z = "\x1a"
 
 // This adds a week's trip from the Driver's today, for the person whose lane it's typed in.
 pub const go_away = "oa1 March 2027\r1\r8 March 2027\r1\r"
+
+// Returns the keys that go from a week's first turn down to this job's, on a day of March 2027.
+pub fn keys_to_turn(house: Household, title: Str, day: Int) -> Text {
+  turns = rota.turns_of_week(house, march_date(day).monday().day_number())
+  down.repeat(turns.find(turn_of(house, title, day)) else panic("it isn't done on that day"))
+}
+
+// Returns the text as one line, with a single space between its words.
+pub fn words_of(text: Str) -> Text { text.words().list().join(" ") }
 
 pub type Driver {
   pub state: App,
@@ -45,15 +55,18 @@ pub fn Driver.press(edit self, keys: Str) -> Text {
 }
 
 // The same, as one line, with single spaces and no borders.
-pub fn Driver.read(edit self, keys: Str) -> Text {
-  @press(keys).replace("│", " ").words().list().join(" ")
-}
+pub fn Driver.read(edit self, keys: Str) -> Text { words_of(@press(keys).replace("│", " ")) }
 
 pub fn Driver.go_to_lane(edit self, name: Str) { @state.board.select_lane(named(@house(), name)) }
 
 pub fn Driver.go_to_job(edit self, title: Str) {
   turn = turn_of(@house(), title, 1)
   @state.board.select(Card { chore: turn.chore, job: turn.job })
+}
+
+// Sets up a cover without pressing any keys.
+pub fn Driver.cover(edit self, title: Str, day: Int, name: Str) {
+  cover(edit @state.board.house, title, day, name)
 }
 
 // Carries a chore to the lane that has this name, and returns what's then on the screen.

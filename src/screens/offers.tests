@@ -3,12 +3,12 @@ import ../schedule_text
 import ../fixtures {
   is_double_booked, march_date, monday_chore, named, random_house, rated_house, trip,
 }
-import ./driver { Driver, escape }
+import ./driver { Driver, escape, words_of }
 
 test "a trade says who gains, and is made only at Enter" {
   house = rated_house([[5, 1], [3, 3]], [0, 1])
   var user = Driver(house)
-  lines = user.press("t").lines().map(line => line.words().list().join(" "))
+  lines = user.press("t").lines().map(line => words_of(line))
   expect lines.any(line => line.contains("Ravi gives Dishes, takes Laundry lighter"))
   expect lines.any(line => line.contains("Padma gives Laundry, takes Dishes no change"))
   _ = user.press(escape)
@@ -21,7 +21,7 @@ test "a trade says who gains, and is made only at Enter" {
 
 test "a trade lists all that each person would take" {
   house = rated_house([[5, 1, 1], [2, 2, 5], [5, 5, 4]], [0, 1, 2])
-  words = Driver(house).press("t").words().list().join(" ")
+  words = words_of(Driver(house).press("t"))
   expect words.contains("Ravi gives Dishes, takes Laundry + Milk lighter")
   expect words.contains("Padma gives Laundry, takes Dishes no change")
   expect words.contains("Arjun gives Milk, takes nothing lighter")
@@ -44,7 +44,7 @@ test "a trade tells apart people whose names begin alike" {
   var house = rated_house([[5, 1], [1, 5]], [0, 1])
   house.rename(house.people.keys()[0], "Venkata Lakshmi")
   house.rename(house.people.keys()[1], "Venkata Lakshman")
-  words = Driver(house).press("t").words().list().join(" ")
+  words = words_of(Driver(house).press("t"))
   expect words.contains("Venkata Lakshmi gives Dishes")
   expect words.contains("Venkata Lakshman gives Laundry")
 }
@@ -137,7 +137,7 @@ fn with_alike_names(take house: Household) -> Household {
 test "who gives up which chore can be read from a trade, however alike the names are" (seed: u64) {
   house = with_alike_names(random_house(seed, 4, 8))
   for trade in search.suggest(house) {
-    lines = offer_screen(trade, house).text().lines().map(line => line.words().list().join(" "))
+    lines = offer_screen(trade, house).text().lines().map(line => words_of(line))
     for handover in trade.handovers {
       giver = "{house.person(handover.from).name} gives"
       time = schedule_text.start_text(house.chore(handover.chore).jobs[0].schedule)

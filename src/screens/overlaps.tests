@@ -1,12 +1,7 @@
 // However two of someone's turns come to be at the same time, they're marked.
-import ../fixtures { listed, march_date, named, trip, turn_of }
+import ../fixtures { listed, march_date, named, trip }
 import ../sample
 import ./driver { Driver, clear_field, escape, right }
-
-fn Driver.cover_on_monday(edit self, title: Str, name: Str) {
-  house = @house()
-  @state.board.house.cover(turn_of(house, title, 8), named(house, name))
-}
 
 // Returns the selected job's line, if the board shows it with a mark on its time.
 fn Driver.marked_job(edit self, title: Str) -> Text? {
@@ -18,7 +13,7 @@ fn Driver.marked_job(edit self, title: Str) -> Text? {
 
 test "a trade that gives Ravi a chore during his cover is marked, before and after" {
   var user = Driver(sample.family())
-  user.cover_on_monday("Book it", "Ravi")
+  user.cover("Book it", 8, "Ravi")
   expect user.read("t")
     .cut_text("2 of").0
     .contains("! Ravi's Cook dinner would overlap Plan: Book it.")
@@ -58,8 +53,8 @@ test "a new time that overlaps a cover is marked, and one that starts as it ends
 
 test "a turn that comes back to its owner during her cover is marked" {
   var user = Driver(sample.family())
-  user.cover_on_monday("Cook dinner", "Ravi")
-  user.cover_on_monday("Book it", "Lakshmi")
+  user.cover("Cook dinner", 8, "Ravi")
+  user.cover("Book it", 8, "Lakshmi")
   expect not user.press("").contains("!") and listed(user.house(), 8, "!").is_empty()
 
   user.state.board.house.add_trip(named(user.house(), "Ravi"), trip(8, 0, 9, 0))
@@ -73,10 +68,10 @@ test "a turn that comes back to its owner during her cover is marked" {
 test "an overlap that a move or an undo brings about is marked" {
   var user = Driver(sample.family())
   is_undone = each(false, true)
-  user.cover_on_monday("Book it", "Ravi")
+  user.cover("Book it", 8, "Ravi")
   _ = user.carry("Cook dinner", "Ravi")
   if is_undone {
-    user.cover_on_monday("Book it", "Lakshmi")
+    user.cover("Book it", 8, "Lakshmi")
     expect user.read("u").contains("Undone")
   }
 
@@ -85,7 +80,7 @@ test "an overlap that a move or an undo brings about is marked" {
 
 test "a job that overlaps both a cover and another in its lane names them both" {
   var user = Driver(sample.family())
-  user.cover_on_monday("Book it", "Lakshmi")
+  user.cover("Book it", 8, "Lakshmi")
   user.go_to_job("Cook dinner")
   _ = user.press("sCurd and coriander\rtue\r19:30\r10\r")
   user.go_to_job("Cook dinner")

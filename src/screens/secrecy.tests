@@ -6,7 +6,7 @@ import ../household { Household }
 import ../people { PersonId }
 import ../rota
 import ./board { Card, cards }
-import ./driver { Driver, down, escape, go_away, right }
+import ./driver { Driver, down, escape, go_away, left, right, up }
 
 fn rating_of(house: Household, person: PersonId, card: Card) -> Int? {
   house.chore(card.chore).jobs[card.job].rating_by(person)
@@ -92,11 +92,9 @@ test "no lane, job or dialog shows anyone else's ratings" {
 }
 
 // This leaves out t and f, since the trades and the cover that are found do depend on ratings.
-const gestures: List<Text> = [
-  "\x1b[A", "\x1b[B", "\x1b[C", "\x1b[D", "\x1b[C\x1b[C\x1b[C", "\x1b", "\r", " ", "?", "w", "e",
-  "h", "n", "x", "X", "r", "p", "s", "c", "a", "d", "y", "3", "r1000\r", "r\x12",
-  "r\x129999\r9999\r", "aLina\r", "pMenu\rwed\r2\r5\r", "o", "u",
-] + [go_away]
+const gestures: List<Text> = [up, down, right, left, right.repeat(3), escape]
+  + ["\r", " ", "?", "w", "e", "h", "n", "x", "X", "r", "p", "s", "c", "a", "d", "y", "3"]
+  + ["r1000\r", "r\x12", "r\x129999\r9999\r", "aLina\r", "pMenu\rwed\r2\r5\r", "o", "u", go_away]
 
 type PeopleCount = Int where 2 <= it <= 12
 

@@ -3,12 +3,10 @@ import random
 import ../fixtures { random_house, sample_without, trip }
 import ../household { Household }
 import ../search
-import ./driver { Driver, down, up }
+import ./driver { Driver, down, up, words_of }
 
 const more_below = "▼ More below: press Space"
 const more_above = "▲ More above: press Space"
-
-fn words_of(text: Str) -> Text { text.words().list().join(" ") }
 
 // Reads the selected trade as a user would, by pressing the key that the screen names for the rest.
 fn Driver.read_trade(edit self) -> Text {

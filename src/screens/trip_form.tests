@@ -1,4 +1,4 @@
-import ../fixtures { listed, named, sample_without, trip, turn_of }
+import ../fixtures { cover, listed, named, sample_without, trip }
 import ../sample
 import ./driver { Driver, clear_field, escape, right, up }
 
@@ -66,8 +66,8 @@ test "a mistyped year doesn't end Ananya's covers unasked, and can be corrected"
 
 test "y adds a trip that ends a cover" {
   var house = sample.family()
-  house.cover(turn_of(house, "Cook dinner", 8), named(house, "Ravi"))
-  house.cover(turn_of(house, "Book it", 8), named(house, "Lakshmi"))
+  cover(edit house, "Cook dinner", 8, "Ravi")
+  cover(edit house, "Book it", 8, "Lakshmi")
   var user = Driver(house)
   user.go_to_lane("Ravi")
   expect user.read("oa8 March 2027\r00:00\r9 March 2027\r00:00\r").contains("This ends 1 cover.")

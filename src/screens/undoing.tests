@@ -1,9 +1,9 @@
 // What `u` does, straight after a move or a trade and after other changes.
-import ../fixtures { listed, monday_chore, named, sample_without, trip, turn_of }
+import ../fixtures { listed, monday_chore, named, sample_without, trip }
 import ../household { Household }
 import ../sample
 import ../search
-import ./driver { Driver, clear_field, down, escape, go_away, right }
+import ./driver { Driver, clear_field, down, escape, go_away, keys_to_turn, right }
 
 fn has_all(screen: Str, parts: [Str]) -> Bool { parts.all(part => screen.contains(part)) }
 
@@ -151,16 +151,12 @@ test "an undo says which of two chores with the same name is meant" {
   expect user.read("u").contains("Undone: Cook dinner (Daily 19:00) to Lakshmi.")
 }
 
-fn Driver.cover(edit self, title: Str, day: Int, name: Str) {
-  house = @house()
-  @state.board.house.cover(turn_of(house, title, day), named(house, name))
-}
-
 fn Driver.covers(self) -> List<Text> { listed(@house(), 8, "(cover)") }
 
-// Friday's dinner is the week's 49th turn. `row` is its coverer's place among those who are in.
+// `row` is the coverer's place among those who are in.
 fn Driver.choose_fridays_cook(edit self, row: Int) {
-  _ = @press("w{right}{down.repeat(48)}\r{down.repeat(row)}\r{escape}")
+  to_dinner = keys_to_turn(@house(), "Cook dinner", 12)
+  _ = @press("w{right}{to_dinner}\r{down.repeat(row)}\r{escape}")
 }
 
 const ravi_cooks = "Fri 19:00  Ravi (cover) - Cook dinner (50 min)"

@@ -1,5 +1,5 @@
 import ../fixtures {
-  listed, march_date, monday_chore, named, random_house, rated_house, sample_without, turn_of,
+  cover, listed, march_date, monday_chore, random_house, rated_house, sample_without,
 }
 import ./driver { Driver, down, escape, left, right, up }
 
@@ -57,7 +57,7 @@ test "a week's load leaves out the turns that someone misses, and the board's do
 
 test "a cover counts in the coverer's week, by their own rating" {
   var house = sample_without("Lakshmi")
-  house.cover(turn_of(house, "Cook dinner", 12), named(house, "Ravi"))
+  cover(edit house, "Cook dinner", 12, "Ravi")
   var user = Driver(house)
   expect user.read("").contains("Ravi 1170 ")
   expect user.read("w{right}").contains("Lakshmi 1650 Ravi 1270 ")
@@ -65,7 +65,7 @@ test "a cover counts in the coverer's week, by their own rating" {
 
 test "a week's load says when it leaves out an unrated turn" {
   var house = rated_house([[2, 3], [0, 1]], [0, 1])
-  house.cover(turn_of(house, "Dishes", 8), named(house, "Padma"))
+  cover(edit house, "Dishes", 8, "Padma")
   var user = Driver(house)
   expect user.read("w").contains("Ravi 120 Padma 60 ")
   expect user.read(right).contains("Ravi 0 Padma 60+? ")
