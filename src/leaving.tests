@@ -1,33 +1,10 @@
 // What the program leaves on a terminal that has no alternate screen, where the shell's prompt
 // comes back in the middle of whatever was last drawn.
-import tasks
 import unix
-import extra/tui
-import server/scenarios { HostProcess, start_command }
+import server/scenarios { HostProcess }
 import ./main as program
+import ./running { open_board, press, screens }
 import ./screens/driver { ctrl_c, ctrl_z, right }
-
-const enter_alternate_screen = "\x1b[?1049h"
-const leave_alternate_screen = "\x1b[?1049l"
-
-// Returns the screen at each time that the shell got it back, and then the screen as it is now.
-fn screens(process: HostProcess) -> List<Text> {
-  var pane = tui.Pane.new(80, 24, 0), found = List<Text>()
-  output = process.terminal_output().replace(enter_alternate_screen, "")
-  for piece in output.split_text(leave_alternate_screen) {
-    _ = pane.push(piece.bytes)
-    found.push(pane.frame(0).text())
-  }
-
-  found
-}
-
-// Types the keys, and returns what's on the screen a second later.
-fn press(process: HostProcess, keys: Str) -> Text {
-  process.type_text(keys)
-  _ = tasks.sleep(1s)
-  screens(process).last() else panic("there's always a screen")
-}
 
 // Does what the shell's `fg` does.
 fn resume(process: HostProcess) -> Text {
@@ -40,8 +17,7 @@ fn has_a_rating(screen: Str) -> Bool {
 }
 
 fn open_nanammas_ratings() -> HostProcess {
-  process = start_command("home --sample", has_terminal: true)
-  _ = tasks.sleep(1s)
+  process = open_board("2 chores")
   expect has_a_rating(press(process, "{right}r1234\r"))
   process
 }

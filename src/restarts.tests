@@ -1,29 +1,18 @@
 // These tests run whole copies of the program on a simulated machine.
 import tasks
-import extra/tui
-import server/scenarios { HostProcess, becomes_true, main_host, start_command }
+import server/scenarios { HostProcess, main_host, start_command }
 import ./fixtures { march_date, rated_house, sample_without }
 import ./household { Household }
 import ./household_file
 import ./main as program
+import ./running { kill, open_board, press, saved_file, saved_household, shows }
 import ./sample
 import ./screens/driver { Driver, ctrl_c, down, keys_to_turn, right }
 
-fn shows(process: HostProcess, text: Str) -> Bool {
-  becomes_true(2s, () => {
-    var pane = tui.Pane.new(80, 24, 0)
-    _ = pane.push(process.terminal_output().bytes)
-    pane.frame(0).text().contains(text)
-  })
-}
-
-fn open_board(expected: Str) -> HostProcess {
-  process = start_command("home --sample", has_terminal: true)
-  expect shows(process, expected)
-  process
-}
-
 const claim_a_chore = " {right} "
+
+// Nobody could press another key in this time.
+const an_instant = 20ms
 
 test "a second copy is kept out, and a change outlives a kill" with scenarios {
   scenarios.run(program.main, autostart: false, () => {
@@ -31,10 +20,8 @@ test "a second copy is kept out, and a change outlives a kill" with scenarios {
     second = start_command("home")
     expect second.wait_for_exit(5s) == 1 and second.stderr().contains("already open")
 
-    first.type_text(claim_a_chore)
-    _ = tasks.sleep(1s)
-    first.signal(:kill)
-    _ = first.wait_for_exit(1s)
+    _ = press(first, claim_a_chore)
+    kill(first)
     _ = open_board("1 chore ")
   })
 }
@@ -49,8 +36,7 @@ test "a change that met a full disk is saved once there's room" with scenarios {
 
     main_host().edit_disk(disk => disk.free_bytes = 1 << 20)
     _ = tasks.sleep(1s)
-    process.signal(:kill)
-    _ = process.wait_for_exit(1s)
+    kill(process)
     _ = open_board("1 chore ")
   })
 }
@@ -87,16 +73,10 @@ test "a change outlives a program that's stopped straight after it" with scenari
   scenarios.run(program.main, autostart: false, () => {
     process = open_board("2 chores")
     _ = tasks.sleep(1s)
-    process.type_text(claim_a_chore)
-    _ = tasks.sleep(20ms)
-    process.signal(:kill)
-    _ = process.wait_for_exit(1s)
+    _ = press(process, claim_a_chore, an_instant)
+    kill(process)
     _ = open_board("1 chore ")
   })
-}
-
-fn saved_household() -> Household? {
-  household_file.decode(try scenarios.read_file_bytes("home/household.dat"))
 }
 
 // Each of these begins and ends in Nanamma's lane, and changes the household.
@@ -118,9 +98,7 @@ test "the file keeps up with the board, faster than anyone can press another key
     _ = twin.press(right)
     for keys in changes[first..] + changes[..first] {
       before = twin.house()
-      process.type_text(keys)
-      _ = twin.press(keys)
-      _ = tasks.sleep(20ms)
+      _ = (press(process, keys, an_instant), twin.press(keys))
       expect twin.house() != before and saved_household() == twin.house()
     }
   })
@@ -128,12 +106,9 @@ test "the file keeps up with the board, faster than anyone can press another key
 
 // Types the keys, and kills the program straight after one more Enter.
 fn kill_after_entering(process: HostProcess, keys: Str) {
-  process.type_text(keys)
-  _ = tasks.sleep(1s)
-  process.type_text("\r")
-  _ = tasks.sleep(20ms)
-  process.signal(:kill)
-  _ = process.wait_for_exit(1s)
+  _ = press(process, keys)
+  _ = press(process, "\r", an_instant)
+  kill(process)
 }
 
 const wedding_but_for_enter = "oa12 March 2027\r19\r14 March 2027\r18"
@@ -170,13 +145,10 @@ test "an undo is saved, and a restart leaves nothing to undo" with scenarios {
   _ = twin.carry("Cook dinner", "Ravi")
   scenarios.run(program.main, autostart: false, () => {
     first = open_board("Lakshmi     2430")
-    first.type_text("{dinner_to_ravi} ")
-    _ = tasks.sleep(1s)
+    _ = press(first, "{dinner_to_ravi} ")
     expect saved_household() == twin.house()
-    first.type_text("u")
-    _ = tasks.sleep(20ms)
-    first.signal(:kill)
-    _ = first.wait_for_exit(1s)
+    _ = press(first, "u", an_instant)
+    kill(first)
     expect saved_household() == sample.family()
 
     kill_after_entering(open_board("Lakshmi     2430"), dinner_to_ravi)
@@ -195,31 +167,25 @@ test "a file that something else has written isn't saved over until it's moved a
   other = each(household_file.encode(rated_house([[5], [1]], [0])), copy "damaged".bytes)
   scenarios.run(program.main, autostart: false, () => {
     process = open_board("2 chores")
-    scenarios.write_file("home/household.dat", other)
-    process.type_text(claim_a_chore)
-    _ = tasks.sleep(1s)
-    expect scenarios.read_file_bytes("home/household.dat") == other and shows(process, "Not saved")
+    scenarios.write_file(saved_file, other)
+    _ = press(process, claim_a_chore)
+    expect scenarios.read_file_bytes(saved_file) == other and shows(process, "Not saved")
 
-    scenarios.remove_file("home/household.dat")
+    scenarios.remove_file(saved_file)
     _ = tasks.sleep(1s)
     expect saved_household() is some(house) and house.chores_of(none).size == 1
   })
 }
 
-const saved_file = "home/household.dat"
-
 fn after_first_trade() -> HostProcess {
   process = open_board("2 chores")
-  process.type_text("t\r")
-  _ = tasks.sleep(1s)
+  _ = press(process, "t\r")
   process
 }
 
 fn expect_first_trade_to_open() {
-  process = start_command("home", has_terminal: true)
-  for load in ["Lakshmi     1450", "Ravi        1000", "Suresh       870"] {
-    expect shows(process, load)
-  }
+  process = open_board("Lakshmi     1450", "home")
+  expect shows(process, "Ravi        1000") and shows(process, "Suresh       870")
 }
 
 test "q and Ctrl-C save the board again if its file was deleted" with scenarios {
@@ -284,8 +250,7 @@ test "however it's left, this board opens next, or the file is left alone and I'
     process = after_first_trade()
     tampering.apply()
     file = scenarios.read_file_bytes(saved_file)
-    process.type_text(change)
-    _ = tasks.sleep(pause)
+    _ = press(process, change, pause)
     process.type_text(key)
     exit_code = process.wait_for_exit(1s)
     if tampering is :nothing | :delete {
@@ -307,8 +272,7 @@ test "a new board with nothing entered needs no file, even after another's was m
     with scenarios {
   (key, meets_another) = each(("q", false), (ctrl_c, false), ("q", true))
   scenarios.run(program.main, autostart: false, () => {
-    process = start_command("home", has_terminal: true)
-    expect shows(process, "Press a")
+    process = open_board("Press a", "home")
     if meets_another {
       scenarios.write_file(saved_file, household_file.encode(sample.family()))
       process.type_text("q")

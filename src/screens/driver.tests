@@ -99,7 +99,7 @@ pub fn Driver.wait(edit self, time: Duration) {
   @session.advance(time)
 }
 
-// Time passes, but term_ui's timers don't count it, as between Ctrl-Z and `fg`.
+// Time passes, but term_ui's timers don't count it, as while the program is suspended.
 pub fn Driver.suspend(self, time: Duration) { _ = tasks.sleep(time) }
 
 pub fn Driver.highlighted(edit self) -> Text { ui.highlighted_text(@render()).trim() }

@@ -51,7 +51,8 @@ test "ratings are put away two minutes after the cursor last moved" {
   expect not user.press("").contains("dread")
 }
 
-test "ratings that were hidden by Ctrl-Z aren't there for whoever resumes the program" {
+// Ctrl-Z closes them at once, which leaving.tests checks. This is for a stop signal or a sleep.
+test "the two minutes go by the clock, so they pass while the program is suspended" {
   var user = after_rating()
   expect user.press("r1947\r").contains("dread")
   user.suspend(1h)
