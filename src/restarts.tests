@@ -222,6 +222,42 @@ test "q doesn't quit until a file that was cut short or replaced is moved away" 
   })
 }
 
+fn remove_the_folder() {
+  scenarios.remove_file(saved_file)
+  main_host().edit_disk(disk => _ = disk.folders.swap_remove("home"))
+}
+
+fn has_the_folder() -> Bool {
+  var is_there = false
+  main_host().edit_disk(disk => is_there = disk.is_folder("home"))
+  is_there
+}
+
+test "q doesn't make a removed folder again, and quits once it's back" with scenarios {
+  scenarios.run(program.main, autostart: false, () => {
+    process = after_first_trade()
+    remove_the_folder()
+    expect press(process, "q").contains("Not saved") and process.exit_code() is none
+    expect not has_the_folder()
+
+    main_host().edit_disk(disk => disk.folders["home"] = true)
+    expect not press(process, "").contains("Not saved")
+    process.type_text("q")
+    expect process.wait_for_exit(1s) == 0
+    expect_first_trade_to_open()
+  })
+}
+
+test "Ctrl-C reports the loss while the folder is gone" with scenarios {
+  scenarios.run(program.main, autostart: false, () => {
+    process = after_first_trade()
+    remove_the_folder()
+    process.type_text(ctrl_c)
+    expect process.wait_for_exit(1s) == 1 and not has_the_folder()
+    expect process.terminal_output().contains("the last changes weren't saved")
+  })
+}
+
 type Tampering = nothing | delete | empty | flip_a_bit | put_back_a_backup | another_household
 
 // The file holds the sample after its first trade.

@@ -1,7 +1,7 @@
 // However two of someone's turns come to be at the same time, they're marked.
 import ../fixtures { listed, march_date, named, trip }
 import ../sample
-import ./driver { Driver, clear_field, escape, right }
+import ./driver { Driver, clear_field, escape, keys_to_turn, right }
 
 // Returns the selected job's line, if the board shows it with a mark on its time.
 fn Driver.marked_job(edit self, title: Str) -> Text? {
@@ -85,4 +85,34 @@ test "a job that overlaps both a cover and another in its lane names them both" 
   _ = user.press("sCurd and coriander\rtue\r19:30\r10\r")
   user.go_to_job("Cook dinner")
   expect user.read("").contains("this job overlaps Plan: Book it, Buy: Curd and coriander")
+}
+
+test "the board marks a lane's overlap in any week, and the list only when both turns are hers" {
+  var user = Driver(sample.family(), (80, 30))
+  _ = user.carry("Water tanker", "Lakshmi")
+  user.cover("Cook dinner", 8, "Ravi")
+  board = user.read("")
+  expect board.contains("! Daily 19:00") and board.contains("! Mon,Thu 19:00")
+  expect board.count("!") == 2
+  expect listed(user.house(), 8, "!") == [
+    "Thu 19:00  Lakshmi - Cook dinner (50 min) !",
+    "Thu 19:00  Lakshmi - Plan: Book it, for Water tanker (10 min) !",
+  ]
+}
+
+test "a minute's overlap across the end of a week is marked on the board and in both lists" {
+  var user = Driver(sample.family())
+  _ = user.press("cNight watch\rsun\r23:30\r391\r")
+  _ = user.carry("Night watch", "Arjun")
+  to_muggu = keys_to_turn(user.house(), "Draw the muggu", 15)
+  expect user.read("w{right}{right}{to_muggu}\r").contains("Arjun ! has another turn then")
+  user.down_to("Arjun")
+  _ = user.press("\r{escape}")
+  expect user.marked_job("Night watch") is some(line)
+    and line.ends_with("this job overlaps Draw the muggu")
+  expect listed(user.house(), 8, "!") == ["Sun 23:30  Arjun - Night watch (391 min) !"]
+  expect listed(user.house(), 15, "!") == ["Mon 06:00  Arjun (cover) - Draw the muggu (15 min) !"]
+
+  expect not user.press("e\r\r\r{clear_field}390\r").contains("!")
+  expect listed(user.house(), 8, "!").is_empty() and listed(user.house(), 15, "!").is_empty()
 }

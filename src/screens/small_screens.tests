@@ -38,6 +38,16 @@ test "on a phone's screen, each trade can be read and reached, and Enter makes i
   expect user.house() == suggested[chosen].outcome(house)
 }
 
+test "Space goes round a tall trade's pages, and coming back to it starts at the first" {
+  var user = Driver(sample_without("Ravi"), (30, 16))
+  _ = user.press("t")
+  first_page = user.highlighted()
+  expect first_page.starts_with("1 of 9") and first_page.ends_with(more_below)
+  expect user.read(" ").contains(more_above) and user.highlighted() != first_page
+  for keys in each([" ", ""], [down, up]) { _ = user.press(keys) }
+  expect user.highlighted() == first_page
+}
+
 // Its trades have long names, long words and many warnings, and most people have jobs left to rate.
 fn wordy_house(seed: u64) -> Household {
   var house = random_house(seed, 8, 12), dice = random.new(seed)
