@@ -72,8 +72,15 @@ pub fn Job.turn_weight(self, person: PersonId) -> Int? {
 // The first job is the chore itself, and the rest are nested under it.
 pub data Chore { jobs: List<Job> } where jobs.size >= 1
 
-// One job on the date when it starts. `job` is its position in its chore.
+// A job's place in the household. `job` is its position in its chore.
+pub data Card { chore: ChoreId, job: Size }
+
+// One job on the date when it starts. It's saved, so it spells out the fields of its card.
 pub data Turn { chore: ChoreId, job: Size, day: DayNumber }
+
+pub fn Card.on(self, day: DayNumber) -> Turn { Turn { chore: @chore, job: @job, day } }
+
+pub fn Turn.card(self) -> Card { Card { chore: @chore, job: @job } }
 
 pub fn Chore.title(self) -> Str { @jobs[0].title }
 

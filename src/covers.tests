@@ -71,8 +71,7 @@ test "removing the planning ends its cover, and leaves the shopping's with the s
   var house = covered_dinner()
   cover(edit house, "Menu", 13, "Thatha")
   cover(edit house, "Veg", 14, "Arjun")
-  menu = turn_of(house, "Menu", 13)
-  house.remove_job(menu.chore, menu.job)
+  house.remove_job(turn_of(house, "Menu", 13).card())
   expect house.covers.size == 2
   expect covers(house)
     == ravi_cooks + ["Sun 08:00  Arjun (cover) - Buy: Veg, for Cook dinner (60 min)"]

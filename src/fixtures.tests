@@ -1,7 +1,7 @@
 // People and chores for the tests of several modules.
 import random
 import time { Date }
-import ./chores { Chore, ChoreId, Job, Kind, Turn }
+import ./chores { Card, Chore, ChoreId, Job, Kind, Turn }
 import ./dates { DayNumber }
 import ./household { Household }
 import ./people { Person, PersonId }
@@ -99,7 +99,9 @@ pub fn rated_house(ratings: [List<Int>], owners: [Int]) -> Household {
     id = house.add_chore(monday_chore(["Dishes", "Laundry", "Milk", "Sweeping"][number], number))
     house.give(id, members[owner])
     for row, member in members {
-      if ratings[row][number] != 0 { house.rate(member, id, 0, ratings[row][number]) }
+      if ratings[row][number] != 0 {
+        house.rate(member, Card { chore: id, job: 0 }, ratings[row][number])
+      }
     }
   }
 

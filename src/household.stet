@@ -1,7 +1,9 @@
 // The family, its chores, who owns each, and who stands in on a date. This module knows nothing of
 // screens or files.
 import bytes { Bytes }
-import ./chores { Chore, ChoreId, Job, Rating, Turn, chore_burden, fits, is_same_but_for_ratings }
+import ./chores {
+  Card, Chore, ChoreId, Job, Rating, Turn, chore_burden, fits, is_same_but_for_ratings,
+}
 import ./dates { Span }
 import ./names { Name }
 import ./people { Person, PersonId, is_in_throughout }
@@ -49,6 +51,13 @@ pub fn Household.person(self, id: PersonId) -> read Person {
 pub fn Household.chore(self, id: ChoreId) -> read Chore {
   @chores.get(id) else panic("a chore's id comes from this household")
 }
+
+// Returns a card for each of these chores' jobs, in order.
+pub fn Household.cards(self, ids: [ChoreId]) -> List<Card> {
+  ids.flat_map(id => List.filled_by(@chore(id).jobs.size, job => Card { chore: id, job }))
+}
+
+pub fn Household.job_at(self, card: Card) -> read Job { @chore(card.chore).jobs[card.job] }
 
 // Nobody owns the lane of unclaimed chores.
 pub data Lane { owner: PersonId?, chores: List<ChoreId> }
@@ -103,7 +112,7 @@ pub spec fn is_in_for(house: Household, id: PersonId, turn: Turn) -> Bool {
     and is_in_throughout(person, job.schedule, turn.day)
 }
 
-pub fn Household.job(self, turn: Turn) -> read Job { @chore(turn.chore).jobs[turn.job] }
+pub fn Household.job(self, turn: Turn) -> read Job { @job_at(turn.card()) }
 
 pub fn Household.span(self, turn: Turn) -> Span { dates.job_span(@job(turn).schedule, turn.day) }
 
@@ -431,35 +440,35 @@ pub fn Household.update_chore(edit self, id: ChoreId, take chore: Chore) {
 }
 
 // Removes some planning or shopping.
-pub fn Household.remove_job(edit self, id: ChoreId, at: Size) {
-  require @chores.get(id) is some(chore) and 1 <= at < chore.jobs.size
+pub fn Household.remove_job(edit self, card: Card) {
+  require @chores.get(card.chore) is some(chore) and 1 <= card.job < chore.jobs.size
 
-  claim identical(@chores[id].jobs, (old @chores)[id].jobs[..at] + (old @chores)[id].jobs[at + 1..])
-  claim keeps_other_chores(old self, self, id)
+  claim identical(
+    @chores[card.chore].jobs,
+    (old @chores)[card.chore].jobs[..card.job] + (old @chores)[card.chore].jobs[card.job + 1..],
+  )
+
+  claim keeps_other_chores(old self, self, card.chore)
   claim identical(@people, old @people) and identical(@owners, old @owners)
 
   // Just that job's covers end. Those of the jobs after it move up with them.
   claim every turn: Turn {
-    if turn.chore != id or turn.job < at {
+    if turn.chore != card.chore or turn.job < card.job {
       @covers.get(turn) == (old @covers).get(turn)
-    } else if turn.job > at {
+    } else if turn.job > card.job {
       @covers.get(Turn { ..turn, job: turn.job - 1 }) == (old @covers).get(turn)
     }
   }
 
-  @covers = covers_without_job(@covers, id, at)
-  _ = @chores[id].jobs.remove(at)
+  @covers = covers_without_job(@covers, card)
+  _ = @chores[card.chore].jobs.remove(card.job)
 }
 
-pub fn covers_without_job(
-  covers: Map<Turn, PersonId>,
-  id: ChoreId,
-  at: Size,
-) -> Map<Turn, PersonId> {
+pub fn covers_without_job(covers: Map<Turn, PersonId>, card: Card) -> Map<Turn, PersonId> {
   var kept = Map<Turn, PersonId>()
   for turn, coverer in covers {
     invariant every moved: Turn {
-      if moved.chore != id or moved.job < at {
+      if moved.chore != card.chore or moved.job < card.job {
         kept.get(moved) == if _rest.has(moved) { none } else { covers.get(moved) }
       } else if Size.of(moved.job + 1) is some(job) {
         was = Turn { ..moved, job }
@@ -469,9 +478,9 @@ pub fn covers_without_job(
       }
     }
 
-    if turn.chore != id or turn.job < at {
+    if turn.chore != card.chore or turn.job < card.job {
       kept[turn] = coverer
-    } else if turn.job > at {
+    } else if turn.job > card.job {
       kept[Turn { ..turn, job: turn.job - 1 }] = coverer
     }
   }
@@ -489,19 +498,20 @@ pub fn Household.remove_chore(edit self, id: ChoreId) {
   @chores.retain((other, _) => other != id)
 }
 
-pub fn Household.rate(edit self, person: PersonId, id: ChoreId, job: Size, rating: Rating) {
-  require @chores.get(id) is some(chore) and job < chore.jobs.size
+pub fn Household.rate(edit self, person: PersonId, card: Card, rating: Rating) {
+  require @chores.get(card.chore) is some(chore) and card.job < chore.jobs.size
 
-  claim keeps_all_but_ratings(old self, self, person) and keeps_other_chores(old self, self, id)
-  claim every at, each in @chores[id].jobs {
-    each.rating_by(person)
-      == if at == job { some(rating) } else { (old @chores)[id].jobs[at].rating_by(person) }
+  claim keeps_all_but_ratings(old self, self, person)
+    and keeps_other_chores(old self, self, card.chore)
+  claim every at, each in @chores[card.chore].jobs {
+    before = (old @chores)[card.chore].jobs[at]
+    each.rating_by(person) == if at == card.job { some(rating) } else { before.rating_by(person) }
   }
 
   claim identical(@people, old @people) and identical(@owners, old @owners)
   claim identical(@covers, old @covers)
 
-  @chores[id].jobs[job].rate(person, rating)
+  @chores[card.chore].jobs[card.job].rate(person, rating)
 }
 
 // Anyone can replace a PIN that's been forgotten, so doing that erases the ratings behind it.

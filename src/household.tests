@@ -59,8 +59,8 @@ test "the same chore weighs differently on different owners" {
   (ravi, padma) = (house.add_person(person("Ravi")), house.add_person(person("Padma")))
   dinner = house.add_chore(dinner_with_shopping())
   for (who, cooking, shopping) in [(ravi, 1, 5), (padma, 4, 2)] {
-    house.rate(who, dinner, 0, cooking)
-    house.rate(who, dinner, 1, shopping)
+    house.rate(who, Card { chore: dinner, job: 0 }, cooking)
+    house.rate(who, Card { chore: dinner, job: 1 }, shopping)
   }
 
   house.give(dinner, ravi)
@@ -73,7 +73,7 @@ test "a job counts once for each of its days" {
   var house = Household(), milk = monday_chore("Milk", 6, 10)
   milk.jobs[0].schedule.days = [:monday, :thursday, :sunday]
   (ravi, id) = (house.add_person(person("Ravi")), house.add_chore(milk))
-  house.rate(ravi, id, 0, 2)
+  house.rate(ravi, Card { chore: id, job: 0 }, 2)
   house.give(id, ravi)
   expect house.load(ravi) == 60
 }
@@ -82,9 +82,9 @@ test "no rating is guessed for a job that its owner hasn't rated" {
   var house = Household()
   (ravi, dinner) = (house.add_person(person("Ravi")), house.add_chore(dinner_with_shopping()))
   house.give(dinner, ravi)
-  house.rate(ravi, dinner, 0, 3)
+  house.rate(ravi, Card { chore: dinner, job: 0 }, 3)
   expect house.load(ravi) == 180 and house.has_unrated_load(ravi)
-  house.rate(ravi, dinner, 1, 1)
+  house.rate(ravi, Card { chore: dinner, job: 1 }, 1)
   expect house.load(ravi) == 210 and not house.has_unrated_load(ravi)
   house.remove_person(ravi)
   expect house.chore(dinner).weight(ravi) == 0

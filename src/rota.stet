@@ -1,5 +1,5 @@
 // The turns of a dated week, and who will really do them.
-import ./chores { ChoreId, Turn, turn_burden }
+import ./chores { Card, Turn, turn_burden }
 import ./dates { DayNumber }
 import ./household { Household, is_in_for, is_turn }
 import ./people { PersonId }
@@ -182,17 +182,17 @@ pub fn double_booked(house: Household, monday: DayNumber) -> Set<Turn> {
 
 // Returns the turns that a job's owner covers during a turn of it that they'll really do, from
 // today on.
-pub fn covers_during(house: Household, id: ChoreId, job: Size, today: DayNumber) -> List<Turn> {
+pub fn covers_during(house: Household, card: Card, today: DayNumber) -> List<Turn> {
   var found = List<Turn>()
-  owner = house.owners.get(id) else return found
-  schedule = house.chore(id).jobs[job].schedule
+  owner = house.owners.get(card.chore) else return found
+  schedule = house.job_at(card).schedule
   for covered, coverer in house.covers {
     if coverer != owner or covered.day + 1 < today { continue }
     span = house.span(covered)
     for day in max(covered.day - 1, today)..covered.day + 2 {
       if dates.job_span(schedule, day).overlaps(span)
           and schedule.days.has(dates.weekday(day))
-          and house.doer(Turn { chore: id, job, day }) == owner {
+          and house.doer(card.on(day)) == owner {
         found.push(covered)
       }
     }

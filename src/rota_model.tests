@@ -1,13 +1,12 @@
 // Compares the list, the candidates, the week's loads, the proposed cover and the marks on overlaps
 // with a slow model that was written from the rules, and goes minute by minute.
 import random
-import ./chores { ChoreId, Turn }
+import ./chores { Card, ChoreId, Turn }
 import ./fixtures { home_except, march, march_date, random_house, trip }
 import ./gaps { Proposal }
 import ./household { Household }
 import ./people { Person, PersonId }
 import ./rota { Candidate, WeekLoad }
-import ./screens/board { Card }
 import ./screens/driver { Driver, down }
 import ./search
 import ./week { Day }

@@ -1,5 +1,5 @@
 // What it takes to undo one move or trade, even after other changes. None of this is saved.
-import ./chores { ChoreId, Turn, fits }
+import ./chores { Card, ChoreId, Turn, fits }
 import ./household {
   Household, covers_without_job, ends_just_lapsed_covers, is_in_for, is_turn, may_cover,
 }
@@ -28,17 +28,17 @@ pub fn Undo.new(moved: [ChoreId], before: Household, after: Household) -> Undo {
 }
 
 // A cover knows its job by position, so this has to follow each `Household.remove_job`.
-pub fn Undo.remove_job(edit self, id: ChoreId, at: Size) {
+pub fn Undo.remove_job(edit self, card: Card) {
   claim @origins == old @origins
   claim every turn: Turn {
-    if turn.chore != id or turn.job < at {
+    if turn.chore != card.chore or turn.job < card.job {
       @ended.get(turn) == (old @ended).get(turn)
-    } else if turn.job > at {
+    } else if turn.job > card.job {
       @ended.get(Turn { ..turn, job: turn.job - 1 }) == (old @ended).get(turn)
     }
   }
 
-  @ended = covers_without_job(@ended, id, at)
+  @ended = covers_without_job(@ended, card)
 }
 
 // A later change that keeps a chore from going back.

@@ -1,3 +1,4 @@
+import ./chores { Card }
 import ./fixtures {
   dinner_with_shopping, listed, march_date, monday_chore, named, person, random_house,
   sample_without, trip,
@@ -9,7 +10,7 @@ test "the list has every job on each of its days, in order of time" {
   milk.jobs[0].schedule.days = [:monday, :friday]
   (ravi, dinner) = (house.add_person(person("Ravi")), house.add_chore(dinner_with_shopping()))
   house.give(dinner, ravi)
-  house.rate(ravi, dinner, 0, 5)
+  house.rate(ravi, Card { chore: dinner, job: 0 }, 5)
   _ = house.add_chore(milk)
 
   expected = """

@@ -1,9 +1,10 @@
 // The whole screen: the board, its keys, and any dialog that's open over it.
 import time { Date }
 import extra/term_ui as ui
+import ../chores { Card }
 import ../household { Household }
 import ../people { PersonId }
-import ./board { Board, Card }
+import ./board { Board }
 import ./board_view
 import ./help
 import ./hours_form { HoursForm }

@@ -1,7 +1,7 @@
 // The household, and where the family is looking in it. board_view.stet draws this.
 import time { Date }
 import unicode
-import ../chores { Chore, ChoreId, fits }
+import ../chores { Card, Chore, ChoreId, fits }
 import ../household { Household, Lane }
 import ../people { PersonId }
 import ../rota
@@ -9,13 +9,6 @@ import ../schedule_text
 import ../trips
 import ../undo { Obstacle, Placing, Undo }
 import ../week { Hour }
-
-// One job in a lane. `job` is its position in its chore.
-pub data Card { chore: ChoreId, job: Size }
-
-pub fn cards(house: Household, ids: [ChoreId]) -> List<Card> {
-  ids.flat_map(id => List.filled_by(house.chore(id).jobs.size, job => Card { chore: id, job }))
-}
 
 // Names a chore where its card isn't in view. If another has the same title, this adds its time.
 pub fn chore_name(house: Household, id: ChoreId) -> Text {
@@ -33,15 +26,15 @@ pub fn chore_name(house: Household, id: ChoreId) -> Text {
 pub fn overlapping_jobs(house: Household, card: Card, today: Date) -> List<Text> {
   var labels = List<Text>()
   owner = house.owners.get(card.chore) else return labels
-  for turn in rota.covers_during(house, card.chore, card.job, today.day_number()) {
+  for turn in rota.covers_during(house, card, today.day_number()) {
     labels.push_unique(house.job(turn).label())
   }
 
   // The covers are in no order.
   labels.sort()
-  schedule = house.chore(card.chore).jobs[card.job].schedule
-  for other in cards(house, house.chores_of(owner)) {
-    job = house.chore(other.chore).jobs[other.job]
+  schedule = house.job_at(card).schedule
+  for other in house.cards(house.chores_of(owner)) {
+    job = house.job_at(other)
     if other != card and job.schedule.overlaps(schedule) { labels.push_unique(job.label()) }
   }
 
@@ -80,7 +73,7 @@ pub data Board {
 
 pub fn Board.current_lane(self) -> Lane { @house.lanes()[@lane] }
 
-pub fn Board.card(self) -> Card? { cards(@house, @current_lane().chores).get(@row) }
+pub fn Board.card(self) -> Card? { @house.cards(@current_lane().chores).get(@row) }
 
 pub fn Board.lane_name(self, owner: PersonId?) -> Str {
   if owner is some(id) { @house.person(id).name } else { "Unclaimed" }
@@ -88,7 +81,7 @@ pub fn Board.lane_name(self, owner: PersonId?) -> Str {
 
 // The cursor stops at either end of its lane.
 pub fn Board.move_down(edit self, rows: Int) {
-  @row = (@row + rows).clamp(0, max(cards(@house, @current_lane().chores).size - 1, 0))
+  @row = (@row + rows).clamp(0, max(@house.cards(@current_lane().chores).size - 1, 0))
 }
 
 // The lanes wrap around. A carried chore passes over anyone who'd be away for it.
@@ -128,7 +121,7 @@ pub fn Board.select_lane(edit self, owner: PersonId?) {
 pub fn Board.select(edit self, card: Card) {
   @select_lane(@house.owners.get(card.chore))
   @row =
-    cards(@house, @current_lane().chores).find(card) else panic("every job is in its owner's lane")
+    @house.cards(@current_lane().chores).find(card) else panic("every job is in its owner's lane")
 }
 
 // Picks up the whole of the chore that the selected job belongs to.
@@ -208,8 +201,8 @@ pub fn Board.update_chore(edit self, card: Card, take chore: Chore) {
 
 // Removes some planning or shopping, and selects the job above it.
 pub fn Board.remove_job(edit self, card: Card) {
-  @house.remove_job(card.chore, card.job)
-  if edit @last_move is some(last) { last.remove_job(card.chore, card.job) }
+  @house.remove_job(card)
+  if edit @last_move is some(last) { last.remove_job(card) }
   @select(Card { ..card, job: card.job - 1 })
 }
 

@@ -2,12 +2,13 @@
 import time { Date }
 import extra/term_ui as ui
 import extra/tui { Style }
+import ../chores { Card }
 import ../household { Household, Lane }
 import ../people { PersonId }
 import ../rota
 import ../schedule_text
 import ../week
-import ./board { Board, Card, cards, overlapping_jobs }
+import ./board { Board, overlapping_jobs }
 import ./styles
 
 const min_lane_width = 20
@@ -106,7 +107,7 @@ fn lane_panel(state: Board, lane: Lane, is_current: Bool, today: Date) {
     }
 
     ui.with_size((_, rows) => {
-      stack = cards(state.house, lane.chores)
+      stack = state.house.cards(lane.chores)
       per_page = max((rows - 1) / card_height, 1)
       first = if is_current { state.row / per_page * per_page } else { 0 }
       end = min(first + per_page, stack.size)
@@ -173,7 +174,7 @@ pub fn show_detail(state: Board, today: Date) {
   }
 
   card = state.card() else return ui.label("")
-  job = state.house.chore(card.chore).jobs[card.job]
+  job = state.house.job_at(card)
   text = "{job.label()} · {schedule_text.full_text(job.schedule)}"
   others = overlapping_jobs(state.house, card, today)
   if others.is_empty() { return ui.label(text) }

@@ -1,7 +1,7 @@
 // Makes each kind of change by its keys, and compares the whole household with a plain model. The
 // claims in household.stet can't see a form that passes the wrong chore, or leaves part of one out.
 import random
-import ../chores { Kind }
+import ../chores { Card, Kind }
 import ../fixtures { march, march_date, pin_of, random_house, trip }
 import ../household { Household }
 import ../people { PersonId }
@@ -10,7 +10,6 @@ import ../search
 import ../trips { Trip }
 import ../week { Day, HomeHours, Schedule }
 import ../week_list
-import ./board { Card }
 import ./driver { Driver, clear_field, down, escape, right }
 
 data ModelPerson {

@@ -7,7 +7,6 @@ import ../fixtures { cover, march_date, named, turn_of }
 import ../household { Household }
 import ../rota
 import ./app { App }
-import ./board { Card }
 
 pub const up = "\x1b[A"
 pub const down = "\x1b[B"
@@ -60,8 +59,7 @@ pub fn Driver.read(edit self, keys: Str) -> Text { words_of(@press(keys).replace
 pub fn Driver.go_to_lane(edit self, name: Str) { @state.board.select_lane(named(@house(), name)) }
 
 pub fn Driver.go_to_job(edit self, title: Str) {
-  turn = turn_of(@house(), title, 1)
-  @state.board.select(Card { chore: turn.chore, job: turn.job })
+  @state.board.select(turn_of(@house(), title, 1).card())
 }
 
 // Sets up a cover without pressing any keys.

@@ -1,10 +1,10 @@
 // The form for a chore, or for the planning or shopping under one.
 import extra/term_ui as ui
-import ../chores { Chore, ChoreId, Job, Kind }
+import ../chores { Card, Chore, ChoreId, Job, Kind }
 import ../names
 import ../schedule_text
 import ../week { Schedule }
-import ./board { Board, Card }
+import ./board { Board }
 import ./fields { Mistake, field }
 import ./styles
 
@@ -21,7 +21,7 @@ pub type JobForm {
 
 pub fn JobForm.new(target: Target, state: Board) -> JobForm {
   :existing(card) = target else return JobForm { target }
-  job = state.house.chore(card.chore).jobs[card.job]
+  job = state.house.job_at(card)
   JobForm {
     target,
     title: job.title,

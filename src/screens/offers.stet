@@ -7,7 +7,7 @@ import ../people { PersonId }
 import ../search
 import ../trades { Trade }
 import ../undo { Placing, Undo }
-import ./board { Board, Card, chore_name, missed_turns, overlapping_jobs }
+import ./board { Board, chore_name, missed_turns, overlapping_jobs }
 import ./offer_layout { Row, Share }
 import ./styles
 
@@ -107,9 +107,9 @@ fn warnings(trade: Trade, house: Household, after: Household, today: Date) -> Li
   var found = List<Text>()
   for handover in trade.handovers {
     name = house.person(handover.to).name
-    for job, taken in house.chore(handover.chore).jobs {
-      for other in overlapping_jobs(after, Card { chore: handover.chore, job }, today) {
-        found.push("! {name}'s {taken.label()} would overlap {other}.")
+    for card in house.cards([handover.chore]) {
+      for other in overlapping_jobs(after, card, today) {
+        found.push("! {name}'s {house.job_at(card).label()} would overlap {other}.")
       }
     }
 

@@ -70,13 +70,13 @@ fn with_other_ratings(house: Household, trade: Trade) -> Household {
   after = outcome(trade, house)
   for person in house.people.keys() {
     is_lighter = after.load(person) < house.load(person)
-    for id, chore in house.chores {
+    for id in house.chores.keys() {
       gives = trade.handovers.any(each => each.chore == id and each.from == person)
       takes = trade.handovers.any(each => each.chore == id and each.to == person)
       if (gives or takes) and not is_lighter { continue }
-      for at, job in chore.jobs {
-        rating = job.rating_by(person) else continue
-        twin.rate(person, id, at, if gives { 5 } else if takes { 1 } else { rating % 5 + 1 })
+      for card in house.cards([id]) {
+        rating = house.job_at(card).rating_by(person) else continue
+        twin.rate(person, card, if gives { 5 } else if takes { 1 } else { rating % 5 + 1 })
       }
     }
   }

@@ -5,7 +5,6 @@ import ../household { Household }
 import ../people { PersonId }
 import ../privacy { Access }
 import ../schedule_text
-import ./board { cards }
 import ./pin_form { PinForm }
 import ./styles
 
@@ -71,11 +70,11 @@ fn Ratings.is_abandoned(self) -> Bool {
 }
 
 fn Ratings.rate_jobs(edit self, access: Access, edit house: Household) {
-  rows = cards(house, house.chores.keys())
+  rows = house.cards(house.chores.keys())
   if rows.is_empty() { return ui.text("There are no chores to rate yet.") }
   ui.text("How does each job feel to you? Its length is already counted.")
   @selected = ui.table_list("jobs", columns, rows.size, @selected, (row, column) => {
-    job = house.chore(rows[row].chore).jobs[rows[row].job]
+    job = house.job_at(rows[row])
     if column == 0 {
       ui.label("{if rows[row].job == 0 { "" } else { "  " }}{job.label()}")
     } else if column == 1 {
@@ -89,7 +88,7 @@ fn Ratings.rate_jobs(edit self, access: Access, edit house: Household) {
 
   for rating in 1..=5 {
     if ui.is_pressed(:char(Char('0' + u8(rating))), help: feeling(rating)) {
-      house.rate(access.person, rows[@selected].chore, rows[@selected].job, rating)
+      house.rate(access.person, rows[@selected], rating)
       @selected = min(@selected + 1, rows.size - 1)
     }
   }

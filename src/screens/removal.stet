@@ -1,7 +1,8 @@
 // Asks before a job, a person or a trip is removed, since that can't be undone.
 import extra/term_ui as ui
+import ../chores { Card }
 import ../people { PersonId }
-import ./board { Board, Card, ending_covers }
+import ./board { Board, ending_covers }
 import ./styles
 
 pub type Removal = job(Card) | person(PersonId) | trip(PersonId, Size)

@@ -1,19 +1,19 @@
 // Nobody else is shown my ratings. These tests press the same keys in two households that differ
 // only in other people's ratings, and expect the same screens.
 import random
+import ../chores { Card }
 import ../fixtures { pin_of, random_house }
 import ../household { Household }
 import ../people { PersonId }
 import ../rota
-import ./board { Card, cards }
 import ./driver { Driver, down, escape, go_away, left, right, up }
 
 fn rating_of(house: Household, person: PersonId, card: Card) -> Int? {
-  house.chore(card.chore).jobs[card.job].rating_by(person)
+  house.job_at(card).rating_by(person)
 }
 
 fn rated_cards(house: Household, person: PersonId) -> List<Card> {
-  cards(house, house.chores.keys()).filter(card => rating_of(house, person, card) is not none)
+  house.cards(house.chores.keys()).filter(card => rating_of(house, person, card) is not none)
 }
 
 // Changes everyone's ratings but the viewer's. The loads are on show, so those stay as they were.
@@ -21,11 +21,11 @@ fn with_other_ratings(house: Household, viewer: PersonId, seed: u64) -> Househol
   var twin = copy house, dice = random.new(seed)
   for person in house.people.keys().filter(other => other != viewer) {
     rated = rated_cards(house, person)
-    for card in rated { twin.rate(person, card.chore, card.job, dice.between(1, 5)) }
+    for card in rated { twin.rate(person, card, dice.between(1, 5)) }
     owned = rated.filter(card => house.owners.get(card.chore) == person)
     for at, card in owned {
       rating = rating_of(house, person, owned[(at + 1) % owned.size]) else panic("it's rated")
-      twin.rate(person, card.chore, card.job, rating)
+      twin.rate(person, card, rating)
     }
   }
 
@@ -76,7 +76,7 @@ test "no lane, job or dialog shows anyone else's ratings" {
 
   twins.expect_alike_after_each(["", "?", escape, "w", down, right, "\r", escape, escape])
   for lane in house.lanes() {
-    for card in cards(house, lane.chores) {
+    for card in house.cards(lane.chores) {
       twins.first.state.board.select(card)
       twins.second.state.board.select(card)
       twins.expect_alike_after_each(["", "e", "\r\r\r\r", "x", escape])
