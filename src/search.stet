@@ -8,7 +8,7 @@ import ./people { PersonId }
 import ./trades { Handover, Trade }
 
 // A chore that its owner has rated. Here, a person is a position in `Search.people`.
-data Candidate {
+data Tradable {
   id: ChoreId,
   owner: Size,
   weight: Int,
@@ -16,12 +16,13 @@ data Candidate {
   weight_to: List<Int?>,
 }
 
-data Move { candidate: Size, to: Size }
+// `tradable` is a position in `Search.tradables`.
+data Move { tradable: Size, to: Size }
 
 // `relief` is how much lighter all the loads get, added up.
 data Found { moves: List<Move>, relief: Int }
 
-type Search { people: List<PersonId>, candidates: List<Candidate> }
+type Search { people: List<PersonId>, tradables: List<Tradable> }
 
 // Returns the most helpful trade for each chore that has one, with the greatest relief first.
 pub fn suggest(house: Household) -> List<Trade> {
@@ -29,7 +30,7 @@ pub fn suggest(house: Household) -> List<Trade> {
 
   search = Search(house)
   var suggestions = List<Trade>()
-  for found in search.best_by_candidate().values().sorted_by(each => -each.relief) {
+  for found in search.best_by_chore().values().sorted_by(each => -each.relief) {
     trade = search.trade(found.moves)
     if trade.outcome(house) is none { panic("the search finds only helpful trades") }
     suggestions.push_unique(trade)
@@ -40,7 +41,7 @@ pub fn suggest(house: Household) -> List<Trade> {
 
 fn Search.new(house: Household) -> Search {
   members = house.people.keys()
-  var candidates = List<Candidate>()
+  var tradables = List<Tradable>()
   for owner, member in members {
     for id in house.chores_of(member) {
       chore = house.chore(id)
@@ -54,22 +55,22 @@ fn Search.new(house: Household) -> Search {
         }
       })
 
-      candidates.push(Candidate { id, owner, weight: chore.weight(member), weight_to })
+      tradables.push(Tradable { id, owner, weight: chore.weight(member), weight_to })
     }
   }
 
-  Search { people: members, candidates }
+  Search { people: members, tradables }
 }
 
-fn Search.best_by_candidate(self) -> Map<Size, Found> {
+fn Search.best_by_chore(self) -> Map<Size, Found> {
   var best = Map<Size, Found>()
   @each_harmless_trade((moves, relief) => {
     if relief == 0 { return }
     for move in moves {
       // If two trades bring the same relief, the smaller is easier to agree on.
-      is_beaten = best.get(move.candidate) is some(known)
+      is_beaten = best.get(move.tradable) is some(known)
         and (known.relief, -known.moves.size) >= (relief, -moves.size)
-      if not is_beaten { best[move.candidate] = Found { moves: copy moves, relief } }
+      if not is_beaten { best[move.tradable] = Found { moves: copy moves, relief } }
     }
   })
 
@@ -78,8 +79,8 @@ fn Search.best_by_candidate(self) -> Map<Size, Found> {
 
 // Visits each trade that makes nobody's load heavier, with its relief.
 fn Search.each_harmless_trade(self, visit: fn([Move], Int)) {
-  for first, taken in @candidates {
-    for second, given in @candidates {
+  for first, taken in @tradables {
+    for second, given in @tradables {
       // In every shape, someone takes one chore and gives up another that's at least as heavy.
       gain = given.weight - (taken.weight_to[given.owner] else continue)
       if gain < 0 { continue }
@@ -92,18 +93,18 @@ fn Search.each_harmless_trade(self, visit: fn([Move], Int)) {
 // The owner of `second` gains `gain` by swapping it for `first`, and may spend that on an extra
 // chore.
 fn Search.each_swap(self, first: Size, second: Size, gain: Int, visit: fn([Move], Int)) {
-  (partner, taker) = (@candidates[first].owner, @candidates[second].owner)
-  partner_gain = @candidates[first].weight - (@candidates[second].weight_to[partner] else return)
-  (there, back) = (Move { candidate: first, to: taker }, Move { candidate: second, to: partner })
+  (partner, taker) = (@tradables[first].owner, @tradables[second].owner)
+  partner_gain = @tradables[first].weight - (@tradables[second].weight_to[partner] else return)
+  (there, back) = (Move { tradable: first, to: taker }, Move { tradable: second, to: partner })
   if partner_gain >= 0 { visit([there, back], gain + partner_gain) }
 
-  for third, extra in @candidates {
+  for third, extra in @tradables {
     // The extra chore may be a third person's. If it's the partner's, it can make up for a loss.
     shed_by_partner = if extra.owner == partner { extra.weight } else { 0 }
     if third == first or partner_gain + shed_by_partner < 0 { continue }
     if extra.weight_to[taker] is some(cost) and cost <= gain {
       visit(
-        [there, back, Move { candidate: third, to: taker }],
+        [there, back, Move { tradable: third, to: taker }],
         gain - cost + partner_gain + extra.weight,
       )
     }
@@ -112,18 +113,18 @@ fn Search.each_swap(self, first: Size, second: Size, gain: Int, visit: fn([Move]
 
 // `first` goes to the owner of `second`, who gains `gain`, and a third person closes the ring.
 fn Search.each_ring(self, first: Size, second: Size, gain: Int, visit: fn([Move], Int)) {
-  // A ring is visited once, from its earliest candidate.
+  // A ring is visited once, from its earliest chore.
   if second < first { return }
-  (start, middle) = (@candidates[first], @candidates[second])
-  for third in first + 1..@candidates.size {
-    end = @candidates[third]
+  (start, middle) = (@tradables[first], @tradables[second])
+  for third in first + 1..@tradables.size {
+    end = @tradables[third]
     end_gain = end.weight - (middle.weight_to[end.owner] else continue)
     start_gain = start.weight - (end.weight_to[start.owner] else continue)
     if end_gain < 0 or start_gain < 0 { continue }
     moves = [
-      Move { candidate: first, to: middle.owner },
-      Move { candidate: second, to: end.owner },
-      Move { candidate: third, to: start.owner },
+      Move { tradable: first, to: middle.owner },
+      Move { tradable: second, to: end.owner },
+      Move { tradable: third, to: start.owner },
     ]
     visit(moves, gain + end_gain + start_gain)
   }
@@ -131,9 +132,9 @@ fn Search.each_ring(self, first: Size, second: Size, gain: Int, visit: fn([Move]
 
 // The handovers are sorted, so that a trade is the same however it was reached.
 fn Search.trade(self, moves: [Move]) -> Trade {
-  handovers = moves.sorted_by(move => move.candidate).map(move => {
-    candidate = @candidates[move.candidate]
-    Handover { chore: candidate.id, from: @people[candidate.owner], to: @people[move.to] }
+  handovers = moves.sorted_by(move => move.tradable).map(move => {
+    tradable = @tradables[move.tradable]
+    Handover { chore: tradable.id, from: @people[tradable.owner], to: @people[move.to] }
   })
 
   Trade { handovers }

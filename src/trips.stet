@@ -37,9 +37,11 @@ pub fn count_touched(trips: [Trip], schedule: Schedule, first_day: DayNumber) ->
   count
 }
 
-pub fn hour_text(hour: DatedHour) -> Text {
+pub fn dated_hour_text(hour: DatedHour) -> Text {
   date = Date.from_day_number(hour.floor_div(24))
   "{dates.day_and_month(date)} {date.year} {week.clock_text(hour.floor_mod(24) * 60)}"
 }
 
-pub fn Trip.describe(self) -> Text { "from {hour_text(@from)} until {hour_text(@until)}" }
+pub fn Trip.describe(self) -> Text {
+  "from {dated_hour_text(@from)} until {dated_hour_text(@until)}"
+}

@@ -2,7 +2,7 @@ import random
 import ./fixtures { march }
 
 test "an hour is written as it was given" (date: Date, hour: time.Hour) {
-  expect hour_text(dated_hour(date, hour))
+  expect dated_hour_text(dated_hour(date, hour))
     == "{date.day} {time.month_names[date.month - 1]} {date.year} {hour.zero_pad(2)}:00"
 }
 

@@ -18,10 +18,10 @@ pub type WeekSheet { pub readonly monday: Date, selected: Size, question: Questi
 
 pub fn WeekSheet.new(today: Date, house: Household) -> WeekSheet {
   monday = today.monday()
-  WeekSheet { monday, selected: week_list.lines(house, monday).find_where(is_turn) else 0 }
+  WeekSheet { monday, selected: week_list.lines(house, monday).find_where(has_turn) else 0 }
 }
 
-fn is_turn(line: Line) -> Bool { line.turn is not none }
+fn has_turn(line: Line) -> Bool { line.turn is not none }
 
 // Returns true when the screen is finished with.
 pub fn WeekSheet.show(edit self, edit state: Board, today: Date, edit week_to_save: Date?) -> Bool {
@@ -94,8 +94,8 @@ fn WeekSheet.show_lines(edit self, lines: [Line]) {
 // The cursor goes from turn to turn. It passes the first or the last only to bring the lines beyond
 // them into view.
 fn WeekSheet.select_near(edit self, wanted: Size, lines: [Line]) {
-  next = lines[wanted..].find_where(is_turn).map(offset => wanted + offset)
-  previous = lines[..wanted + 1].find_last_where(is_turn)
+  next = lines[wanted..].find_where(has_turn).map(offset => wanted + offset)
+  previous = lines[..wanted + 1].find_last_where(has_turn)
   (first_shown, end_shown) = ui.visible_items("lines")
   (ahead, behind, is_end_shown) = if wanted > @selected {
     (next, previous, end_shown == lines.size)
@@ -103,7 +103,7 @@ fn WeekSheet.select_near(edit self, wanted: Size, lines: [Line]) {
     (previous, next, first_shown == 0)
   }
 
-  last_turn = if is_end_shown and is_turn(lines[@selected]) { behind } else { none }
+  last_turn = if is_end_shown and has_turn(lines[@selected]) { behind } else { none }
   @selected = ahead else last_turn else wanted
 }
 
