@@ -151,9 +151,9 @@ pub fn random_house(seed: u64, people_count: Size, chore_count: Size) -> Househo
   house
 }
 
-// Returns whether the job's owner has any other job at the same time. It takes a job of a
-// `random_house`, which its title identifies.
-pub fn is_double_booked(house: Household, id: ChoreId, job: Job) -> Bool {
+// Returns whether any other job in this one's lane is at the same time. It takes a job of a
+// `random_house`, which its title identifies. Those have no covers: rota_model.tests adds them.
+pub fn overlaps_in_lane(house: Household, id: ChoreId, job: Job) -> Bool {
   owner = house.owners.get(id) else return false
   house.chores_of(owner).any(owned => {
     house.chore(owned).jobs

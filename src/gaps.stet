@@ -1,9 +1,25 @@
-// Proposes cover for the turns that have nobody.
+// Finds who could cover a turn, and proposes cover for the turns that have nobody.
 import ./chores { Turn }
 import ./dates { DayNumber }
 import ./household { Household, is_in_for }
+import ./overlaps
 import ./people { PersonId }
 import ./rota { WeekLoad }
+
+// Someone who's in for a turn. An overlap doesn't keep them from being chosen by hand.
+pub data Candidate { person: PersonId, has_overlap: Bool }
+
+// Returns everyone who's in for the turn, in lane order.
+pub fn candidates(house: Household, turn: Turn) -> List<Candidate> {
+  claim result.map(each => each.person)
+    == house.people.keys().filter(id => is_in_for(house, id, turn))
+
+  claim every each in result { is_in_for(house, each.person, turn) }
+
+  with_overlap = overlaps.people_with_overlap(house, turn)
+  members = house.people.keys().filter(id => house.is_in(id, turn))
+  members.map(person => Candidate { person, has_overlap: with_overlap.has(person) })
+}
 
 // `taker` is none if nobody can take the turn.
 pub data Proposal { turn: Turn, taker: PersonId? }
@@ -49,8 +65,8 @@ fn lightest_taker(
   }
 
   var lightest: (PersonId, Int)? = none
-  for candidate in rota.candidates(house, turn) {
-    if candidate.is_busy { continue }
+  for candidate in candidates(house, turn) {
+    if candidate.has_overlap { continue }
     weight = house.job(turn).turn_weight(candidate.person) else continue
     load = loads[candidate.person].total + weight
 

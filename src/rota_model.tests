@@ -3,10 +3,10 @@
 import random
 import ./chores { Card, ChoreId, Turn }
 import ./fixtures { home_except, march, march_date, random_house, trip }
-import ./gaps { Proposal }
+import ./gaps { Candidate, Proposal }
 import ./household { Household }
 import ./people { Person, PersonId }
-import ./rota { Candidate, WeekLoad }
+import ./rota { WeekLoad }
 import ./screens/driver { Driver, down }
 import ./search
 import ./week { Day }
@@ -57,13 +57,13 @@ fn Model.this_week(self) -> List<ModelTurn> {
 fn Model.candidates(self, wanted: ModelTurn) -> List<Candidate> {
   members = @house.people.keys().filter(id => is_in(@house.person(id), wanted.start, wanted.end))
   members.map(person => {
-    is_busy = @turns.any(other => {
+    has_overlap = @turns.any(other => {
       other.turn != wanted.turn
         and other.doer == person
         and max(other.start, wanted.start) < min(other.end, wanted.end)
     })
 
-    Candidate { person, is_busy }
+    Candidate { person, has_overlap }
   })
 }
 
@@ -87,7 +87,7 @@ fn Model.fill(edit self, today: Int) -> List<Proposal> {
     if gap.doer is not none or not march(max(today, 8)) <= gap.turn.day <= march(14) { continue }
     var taker: PersonId? = none, lowest = Int.max_value()
     for each in @candidates(gap) {
-      if each.is_busy or @rating(gap.turn, each.person) is none { continue }
+      if each.has_overlap or @rating(gap.turn, each.person) is none { continue }
       @turns[at].doer = each.person
       load = @load(each.person).total
       if load < lowest { (taker, lowest) = (each.person, load) }
@@ -147,7 +147,7 @@ test "each turn is listed once, with whoever will really do it" (seed: u64) {
 test "the candidates and the week's loads are the model's" (seed: u64) {
   model = Model.of(house_with_trips_and_covers(seed))
   for each in model.this_week() {
-    expect rota.candidates(model.house, each.turn) == model.candidates(each)
+    expect gaps.candidates(model.house, each.turn) == model.candidates(each)
   }
 
   loads = rota.week_loads(model.house, march(8))

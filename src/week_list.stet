@@ -4,6 +4,7 @@ import time { Date }
 import ./chores { Turn }
 import ./dates { DayNumber, day_and_month }
 import ./household { Household, is_turn }
+import ./overlaps
 import ./rota
 import ./week { Day }
 
@@ -23,8 +24,8 @@ fn job_text(house: Household, turn: Turn) -> Text {
   "{job.label()}{parent} ({job.schedule.minutes} min)"
 }
 
-fn turn_line(house: Household, turn: Turn, is_marked: Bool) -> Text {
-  claim result.ends_with(" !") == is_marked
+fn turn_line(house: Household, turn: Turn, has_overlap: Bool) -> Text {
+  claim result.ends_with(" !") == has_overlap
 
   who: Text = match house.duty(turn) {
     :owner(id) => house.person(id).name
@@ -33,7 +34,7 @@ fn turn_line(house: Household, turn: Turn, is_marked: Bool) -> Text {
     :unclaimed => "UNCLAIMED"
   }
 
-  mark = if is_marked { " !" } else { "" }
+  mark = if has_overlap { " !" } else { "" }
   "  [ ] {start_text(house, turn)}  {who} - {job_text(house, turn)}{mark}"
 }
 
@@ -63,9 +64,9 @@ pub fn title(monday: Date) -> Text {
 
 pub data Line { text: Text, turn: Turn? = none }
 
-spec fn is_marked_rightly(house: Household, line: Line) -> Bool {
+spec fn shows_overlap_rightly(house: Household, line: Line) -> Bool {
   if line.turn is some(turn) {
-    line.text.ends_with(" !") == rota.is_double_booked(house, turn)
+    line.text.ends_with(" !") == overlaps.turn_overlaps(house, turn)
   }
 }
 
@@ -78,12 +79,12 @@ pub fn lines(house: Household, monday: Date) -> List<Line> {
       == if is_this_week and is_turn(house.chores, turn) { 1 } else { 0 }
   }
 
-  claim every line in result { is_marked_rightly(house, line) }
+  claim every line in result { shows_overlap_rightly(house, line) }
 
-  marked = rota.double_booked(house, monday.day_number())
+  overlapping = overlaps.overlapping_turns(house, monday.day_number())
   var list = opening_lines(house, monday)
   for offset in 0..7 {
-    invariant every line in list { is_marked_rightly(house, line) }
+    invariant every line in list { shows_overlap_rightly(house, line) }
     invariant every turn: Turn {
       is_done = monday.day_number() <= turn.day < monday.day_number() + offset
       list.count(line => line.turn == turn)
@@ -91,7 +92,7 @@ pub fn lines(house: Household, monday: Date) -> List<Line> {
     }
 
     start_section(edit list, heading(Day.all[offset], monday))
-    list.append(day_lines(house, monday.day_number() + offset, marked))
+    list.append(day_lines(house, monday.day_number() + offset, overlapping))
   }
 
   list
@@ -111,7 +112,7 @@ fn opening_lines(house: Household, monday: Date) -> List<Line> {
   list
 }
 
-fn day_lines(house: Household, day: DayNumber, marked: Set<Turn>) -> List<Line> {
+fn day_lines(house: Household, day: DayNumber, overlapping: Set<Turn>) -> List<Line> {
   claim every turn: Turn {
     result.count(line => line.turn == turn)
       == if turn.day == day and is_turn(house.chores, turn) { 1 } else { 0 }
@@ -121,13 +122,13 @@ fn day_lines(house: Household, day: DayNumber, marked: Set<Turn>) -> List<Line> 
     if line.turn is some(turn) {
       turn.day == day
         and is_turn(house.chores, turn)
-        and line.text.ends_with(" !") == marked.has(turn)
+        and line.text.ends_with(" !") == overlapping.has(turn)
     }
   }
 
   turns = rota.turns_on(house, day)
   if turns.is_empty() { return [Line { text: "  Nothing to do" }] }
-  turns.map(turn => Line { text: turn_line(house, turn, marked.has(turn)), turn })
+  turns.map(turn => Line { text: turn_line(house, turn, overlapping.has(turn)), turn })
 }
 
 fn start_section(edit list: List<Line>, name: Str) {

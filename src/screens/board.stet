@@ -4,7 +4,6 @@ import unicode
 import ../chores { Card, Chore, ChoreId, fits }
 import ../household { Household, Lane }
 import ../people { PersonId }
-import ../rota
 import ../schedule_text
 import ../trips
 import ../undo { Obstacle, Placing, Undo }
@@ -19,26 +18,6 @@ pub fn chore_name(house: Household, id: ChoreId) -> Text {
   }
 
   "{chore.title()} ({schedule_text.start_text(chore.jobs[0].schedule)})"
-}
-
-// Names the other jobs that need this one's owner at the same time: those that they cover, and then
-// those in their lane, which may be in the same chore.
-pub fn overlapping_jobs(house: Household, card: Card, today: Date) -> List<Text> {
-  var labels = List<Text>()
-  owner = house.owners.get(card.chore) else return labels
-  for turn in rota.covers_during(house, card, today.day_number()) {
-    labels.push_unique(house.job(turn).label())
-  }
-
-  // The covers are in no order.
-  labels.sort()
-  schedule = house.job_at(card).schedule
-  for other in house.cards(house.chores_of(owner)) {
-    job = house.job_at(other)
-    if other != card and job.schedule.overlaps(schedule) { labels.push_unique(job.label()) }
-  }
-
-  labels
 }
 
 // Says how many of a chore's turns its taker's trips would make them miss, if there are any.

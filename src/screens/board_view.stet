@@ -4,11 +4,12 @@ import extra/term_ui as ui
 import extra/tui { Style }
 import ../chores { Card }
 import ../household { Household, Lane }
+import ../overlaps
 import ../people { PersonId }
 import ../rota
 import ../schedule_text
 import ../week
-import ./board { Board, overlapping_jobs }
+import ./board { Board }
 import ./styles
 
 const min_lane_width = 20
@@ -156,7 +157,7 @@ fn show_card(state: Board, card: Card, is_selected: Bool, today: Date) {
 
   ui.label("{branch}{job.label()}", style: style)
   start = schedule_text.start_text(job.schedule)
-  if not overlapping_jobs(state.house, card, today).is_empty() {
+  if overlaps.job_overlaps(state.house, card, today.day_number()) {
     ui.label("{if card.job == 0 { "" } else { stem }}! {start}", style: styles.warning)
   } else {
     ui.label("{stem}{start}", style: styles.muted)
@@ -176,7 +177,7 @@ pub fn show_detail(state: Board, today: Date) {
   card = state.card() else return ui.label("")
   job = state.house.job_at(card)
   text = "{job.label()} · {schedule_text.full_text(job.schedule)}"
-  others = overlapping_jobs(state.house, card, today)
+  others = overlaps.overlapping_jobs(state.house, card, today.day_number())
   if others.is_empty() { return ui.label(text) }
   ui.column(height: :at_most(max_detail_rows), () => {
     ui.text("{text} · this job overlaps {others.join(", ")}")

@@ -1,5 +1,5 @@
 import ../fixtures {
-  is_double_booked, march_date, monday_chore, random_house, rated_house, sample_without, trip,
+  march_date, monday_chore, overlaps_in_lane, random_house, rated_house, sample_without, trip,
 }
 import ../sample
 import ./driver { Driver, down, left, right, up, words_of }
@@ -78,7 +78,7 @@ test "the mark is on the shopping that overlaps, and not on its chore's time" {
   expect not screen.contains("! Mon 00:00")
 }
 
-test "a job's time is marked just when its owner has another job then" (seed: u64) {
+test "with no covers, a job's time is marked just when its lane has another job then" (seed: u64) {
   house = random_house(seed, 2, 6)
   screen = Driver(house, (60, 50)).press("")
   lines = screen.lines()
@@ -87,7 +87,7 @@ test "a job's time is marked just when its owner has another job then" (seed: u6
       [lane] = lanes_showing(screen, job.title) else panic("each job is drawn once")
       row = lines.find_where(line => line.contains(job.title)) else panic("it's drawn")
       time = lines[row + 1].char_list()[20 * lane..20 * (lane + 1)]
-      expect time.has('!') == is_double_booked(house, id, job)
+      expect time.has('!') == overlaps_in_lane(house, id, job)
     }
   }
 }

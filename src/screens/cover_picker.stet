@@ -1,8 +1,8 @@
 // Offers one turn to everyone who's in for it.
 import extra/term_ui as ui
 import ../chores { Turn }
+import ../gaps { Candidate }
 import ../household { Household }
-import ../rota { Candidate }
 import ../week_list
 import ./styles
 
@@ -12,7 +12,7 @@ pub fn CoverPicker.new(turn: Turn) -> CoverPicker { CoverPicker { turn } }
 
 // Returns true when the dialog is finished with.
 pub fn CoverPicker.show(edit self, edit house: Household) -> Bool {
-  offered = rota.candidates(house, @turn)
+  offered = gaps.candidates(house, @turn)
   var is_done = false
   ui.dialog("cover", "Who will do it?", width: :fixed(60), gap: 1, () => {
     ui.text(week_list.turn_name(house, @turn), style: styles.heading)
@@ -51,6 +51,6 @@ fn CoverPicker.show_candidate(self, candidate: Candidate, house: Household) {
     ""
   }
 
-  overlap = if candidate.is_busy { "  ! has another turn then" } else { "" }
+  overlap = if candidate.has_overlap { "  ! has another turn then" } else { "" }
   ui.text("{house.person(candidate.person).name}{role}{overlap}")
 }

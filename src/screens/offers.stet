@@ -3,11 +3,12 @@
 import time { Date }
 import extra/term_ui as ui
 import ../household { Household }
+import ../overlaps
 import ../people { PersonId }
 import ../search
 import ../trades { Trade }
 import ../undo { Placing, Undo }
-import ./board { Board, chore_name, missed_turns, overlapping_jobs }
+import ./board { Board, chore_name, missed_turns }
 import ./offer_layout { Row, Share }
 import ./styles
 
@@ -108,7 +109,7 @@ fn warnings(trade: Trade, house: Household, after: Household, today: Date) -> Li
   for handover in trade.handovers {
     name = house.person(handover.to).name
     for card in house.cards([handover.chore]) {
-      for other in overlapping_jobs(after, card, today) {
+      for other in overlaps.overlapping_jobs(after, card, today.day_number()) {
         found.push("! {name}'s {house.job_at(card).label()} would overlap {other}.")
       }
     }

@@ -1,7 +1,7 @@
 import extra/tui
 import ../schedule_text
 import ../fixtures {
-  is_double_booked, march_date, monday_chore, named, random_house, rated_house, trip,
+  march_date, monday_chore, named, overlaps_in_lane, random_house, rated_house, trip,
 }
 import ./driver { Driver, escape, words_of }
 
@@ -109,14 +109,16 @@ test "two jobs at once are pointed out, before a trade and after it" {
   expect user.press(driver.up).contains("this job overlaps Milk")
 }
 
-test "a trade warns of each job that its taker would have at the same time as another" (seed: u64) {
+test "with no covers, a trade warns of each job that would overlap another in its lane" (
+  seed: u64,
+) {
   house = random_house(seed, 4, 8)
   for trade in search.suggest(house) {
     (screen, after) = (offer_screen(trade, house).text(), outcome(trade, house))
     for handover in trade.handovers {
       for job in house.chore(handover.chore).jobs {
         warning = "{house.person(handover.to).name}'s {job.label()} would overlap"
-        expect screen.contains(warning) == is_double_booked(after, handover.chore, job)
+        expect screen.contains(warning) == overlaps_in_lane(after, handover.chore, job)
       }
     }
   }
