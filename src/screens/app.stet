@@ -61,13 +61,6 @@ pub fn App.show(edit self, today: Date, save_problem: Text?) {
   })
 
   board_view.show(@board, today)
-  if @board.carrying_warning(today) is some(warning) {
-    ui.text(warning, style: styles.warning)
-  } else if @board.notice.is_empty() {
-    board_view.show_detail(@board, today)
-  } else {
-    ui.text(@board.notice, style: styles.warning)
-  }
 
   // An undo can both end covers and bring others back, so it counts for itself.
   if @board.carried is none and ui.is_pressed(:char('u')) { @board.undo() }

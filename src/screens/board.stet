@@ -1,41 +1,10 @@
 // The household, and where the family is looking in it. board_view.stet draws this.
-import time { Date }
-import unicode
 import ../chores { Card, Chore, ChoreId, fits }
 import ../household { Household, Lane }
 import ../people { PersonId }
-import ../schedule_text
-import ../trips
-import ../undo { Obstacle, Placing, Undo }
+import ../undo { Undo }
 import ../week { Hour }
-
-// Names a chore where its card isn't in view. If another has the same title, this adds its time.
-pub fn chore_name(house: Household, id: ChoreId) -> Text {
-  chore = house.chore(id)
-  key = unicode.name_key(chore.title())
-  if house.chores.count((_, other) => unicode.name_key(other.title()) == key) == 1 {
-    return chore.title()
-  }
-
-  "{chore.title()} ({schedule_text.start_text(chore.jobs[0].schedule)})"
-}
-
-// Says how many of a chore's turns its taker's trips would make them miss, if there are any.
-pub fn missed_turns(house: Household, id: ChoreId, taker: PersonId, today: Date) -> Text? {
-  person = house.person(taker)
-  count = house.chore(id).jobs
-    .sum(job => trips.count_touched(person.trips, job.schedule, today.day_number()))
-  if count == 0 { return none }
-  "{person.name} would miss {count.with_noun("turn", "turns")} of {chore_name(house, id)}, from today on."
-}
-
-// Tries a change on a copy of the household, and says how many covers it ends, if it ends any.
-pub fn ending_covers(house: Household, change: fn(edit Household)) -> Text? {
-  var after = copy house
-  change(edit after)
-  count = house.covers.size - after.covers.size
-  if count == 0 { none } else { "This ends {count.with_noun("cover", "covers")}." }
-}
+import ./wording { obstacle_text, placings_text }
 
 pub data Board {
   house: Household,
@@ -53,10 +22,6 @@ pub data Board {
 pub fn Board.current_lane(self) -> Lane { @house.lanes()[@lane] }
 
 pub fn Board.card(self) -> Card? { @house.cards(@current_lane().chores).get(@row) }
-
-pub fn Board.lane_name(self, owner: PersonId?) -> Str {
-  if owner is some(id) { @house.person(id).name } else { "Unclaimed" }
-}
 
 // The cursor stops at either end of its lane.
 pub fn Board.move_down(edit self, rows: Int) {
@@ -83,13 +48,6 @@ pub fn Board.move_right(edit self, step: Int) {
 // Returns an hour that keeps the carried chore out of this lane, if there is one.
 pub fn Board.hour_away(self, owner: PersonId?) -> Hour? {
   @house.chore(try @carried).first_hour_away(@house.person(try owner).home)
-}
-
-// Says what this lane's person would miss of the carried chore, if they were to take it.
-pub fn Board.carrying_warning(self, today: Date) -> Text? {
-  id = try @carried
-  taker = try @current_lane().owner
-  if @house.owners.get(id) == taker { none } else { missed_turns(@house, id, taker, today) }
 }
 
 pub fn Board.select_lane(edit self, owner: PersonId?) {
@@ -141,27 +99,14 @@ pub fn Board.undo(edit self) {
   }
 
   after = last.outcome(@house) catch obstacle {
-    @notice = "Can't undo: {@obstacle_text(obstacle)}."
+    @notice = "Can't undo: {obstacle_text(@house, obstacle)}."
     return
   }
 
-  @notice = "Undone: {@placings_text(last.origins)}."
+  @notice = "Undone: {placings_text(@house, last.origins)}."
   @report_ended_covers(@house.covers.count((turn, _) => not after.covers.has(turn)))
   (@house, @last_move) = (after, none)
   @move_down(0)
-}
-
-fn Board.obstacle_text(self, obstacle: Obstacle) -> Text {
-  match obstacle {
-    :chore_removed => "a chore that would go back has been removed"
-    :owner_removed(id) => "the person who had {chore_name(@house, id)} has been removed"
-    :owner_away(id, owner, hour) =>
-      "{@lane_name(owner)} is away {week.hour_text(hour)}, and would miss {chore_name(@house, id)}"
-  }
-}
-
-pub fn Board.placings_text(self, placings: [Placing]) -> Text {
-  placings.map(each => "{chore_name(@house, each.chore)} to {@lane_name(each.owner)}").join(", ")
 }
 
 // Replaces the card's chore and selects the card, which may now be unclaimed.

@@ -1,4 +1,4 @@
-// Draws the loads and the lanes.
+// Draws the loads, the lanes and the line below them.
 import time { Date }
 import extra/term_ui as ui
 import extra/tui { Style }
@@ -11,6 +11,7 @@ import ../schedule_text
 import ../week
 import ./board { Board }
 import ./styles
+import ./wording { lane_name, missed_turns }
 
 const min_lane_width = 20
 const min_name_width = 9
@@ -23,6 +24,14 @@ pub fn show(state: Board, today: Date) {
     loads(state.house, columns, rows / 3)
     lanes(state, today, max(columns / min_lane_width - 1, 1))
   })
+
+  if carrying_warning(state, today) is some(warning) {
+    ui.text(warning, style: styles.warning)
+  } else if state.notice.is_empty() {
+    show_detail(state, today)
+  } else {
+    ui.text(state.notice, style: styles.warning)
+  }
 }
 
 fn load_text(house: Household, person: PersonId) -> Text {
@@ -99,7 +108,7 @@ fn cover_count(house: Household, today: Date) {
 }
 
 fn lane_panel(state: Board, lane: Lane, is_current: Bool, today: Date) {
-  title = "{if is_current { "▸ " } else { "" }}{state.lane_name(lane.owner)}"
+  title = "{if is_current { "▸ " } else { "" }}{lane_name(state.house, lane.owner)}"
   border = Style { color: styles.lane_color(lane.owner), bold: is_current }
   ui.panel(title, width: :fill, height: :fill, border_style: border, () => {
     lane_summary(state, lane)
@@ -164,8 +173,16 @@ fn show_card(state: Board, card: Card, is_selected: Bool, today: Date) {
   }
 }
 
+// Says what this lane's person would miss of the carried chore, if they were to take it.
+fn carrying_warning(state: Board, today: Date) -> Text? {
+  id = try state.carried
+  taker = try state.current_lane().owner
+  if state.house.owners.get(id) == taker { return none }
+  missed_turns(state.house, id, taker, today)
+}
+
 // Spells out the selected job, which its lane may be too narrow for.
-pub fn show_detail(state: Board, today: Date) {
+fn show_detail(state: Board, today: Date) {
   if state.carried is some(id) {
     return ui.label("Use ← and → to carry {state.house.chore(id).title()} to a lane.")
   }

@@ -34,7 +34,7 @@ test "each job is drawn once, under its owner's name or under Unclaimed" {
   for _ in house.people.keys() {
     screen = user.press(right)
     for id, chore in house.chores {
-      owner = user.state.board.lane_name(house.owners.get(id))
+      owner = lane_name(house, house.owners.get(id))
       for job in chore.jobs {
         expect lanes_showing(screen, job.title) == lanes_showing(screen, owner)
       }

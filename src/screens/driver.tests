@@ -7,6 +7,7 @@ import ../fixtures { cover, march_date, named, turn_of }
 import ../household { Household }
 import ../rota
 import ./app { App }
+import ./wording { lane_name }
 
 pub const up = "\x1b[A"
 pub const down = "\x1b[B"
@@ -72,7 +73,7 @@ pub fn Driver.carry(edit self, title: Str, lane: Str) -> Text {
   @go_to_job(title)
   _ = @press(" ")
   for _ in @house().lanes() {
-    if @state.board.lane_name(@state.board.current_lane().owner) == lane { return @read(" ") }
+    if lane_name(@house(), @state.board.current_lane().owner) == lane { return @read(" ") }
     _ = @press(right)
   }
 

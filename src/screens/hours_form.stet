@@ -3,8 +3,9 @@ import extra/term_ui as ui
 import extra/tui { Frame, Style }
 import ../people { PersonId }
 import ../week { Day, HomeHours, Hour, hours_in_week }
-import ./board { Board, chore_name }
+import ./board { Board }
 import ./styles
+import ./wording { chore_name }
 
 pub type HoursForm { person: PersonId, home: HomeHours, cursor: Hour = 0 }
 

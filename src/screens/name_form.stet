@@ -6,6 +6,7 @@ import ../people { Person, PersonId }
 import ./board { Board }
 import ./fields { Mistake, field }
 import ./styles
+import ./wording { lane_name }
 
 // `person` is none for someone new.
 pub type NameForm { person: PersonId?, name: Text = "", problem: Text = "" }
@@ -37,7 +38,7 @@ fn NameForm.submit(self, edit state: Board) {
   key = unicode.name_key(name)
   is_taken =
     state.house.people.any((id, other) => @person != id and unicode.name_key(other.name) == key)
-  if is_taken or key == unicode.name_key(state.lane_name(none)) {
+  if is_taken or key == unicode.name_key(lane_name(state.house, none)) {
     fail Mistake { field: "Name", message: "A lane already has that name." }
   }
 

@@ -8,9 +8,10 @@ import ../people { PersonId }
 import ../search
 import ../trades { Trade }
 import ../undo { Placing, Undo }
-import ./board { Board, chore_name, missed_turns }
+import ./board { Board }
 import ./offer_layout { Row, Share }
 import ./styles
+import ./wording { chore_name, missed_turns, placings_text }
 
 const scrollbar_width = 1
 
@@ -88,7 +89,7 @@ fn make_trade(trade: Trade, edit state: Board) {
   state.house = after
   state.move_down(0)
   placings = trade.handovers.map(each => Placing { chore: each.chore, owner: each.to })
-  state.notice = "Traded: {state.placings_text(placings)}."
+  state.notice = "Traded: {placings_text(state.house, placings)}."
 }
 
 fn Offers.offer_rows(self, at: Size, house: Household, today: Date, width: Size) -> List<Row> {

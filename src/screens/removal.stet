@@ -2,8 +2,9 @@
 import extra/term_ui as ui
 import ../chores { Card }
 import ../people { PersonId }
-import ./board { Board, ending_covers }
+import ./board { Board }
 import ./styles
+import ./wording { ending_covers, lane_name }
 
 pub type Removal = job(Card) | person(PersonId) | trip(PersonId, Size)
 
@@ -27,9 +28,10 @@ pub fn Removal.show(self, edit state: Board) -> Bool {
 
 fn Removal.question(self, state: Board) -> Text {
   match self {
-    :person(id) => "Remove {state.lane_name(id)} and their ratings? Their chores become unclaimed."
+    :person(id) =>
+      "Remove {lane_name(state.house, id)} and their ratings? Their chores become unclaimed."
     :trip(id, at) =>
-      "Remove {state.lane_name(id)}'s trip {state.house.person(id).trips[at].describe()}?"
+      "Remove {lane_name(state.house, id)}'s trip {state.house.person(id).trips[at].describe()}?"
     :job(card) => {
       jobs = state.house.chore(card.chore).jobs
       nested = if card.job == 0 and jobs.size > 1 { " and all that's under it" } else { "" }
@@ -51,7 +53,7 @@ fn Removal.carry_out(self, edit state: Board) {
     }
     :trip(id, at) => {
       state.house.remove_trip(id, at)
-      state.notice = "Removed {state.lane_name(id)}'s trip."
+      state.notice = "Removed {lane_name(state.house, id)}'s trip."
     }
     :job(card) if card.job == 0 => {
       state.house.remove_chore(card.chore)

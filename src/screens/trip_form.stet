@@ -3,9 +3,10 @@ import extra/term_ui as ui
 import ../people { PersonId }
 import ../schedule_text
 import ../trips { DatedHour, Trip }
-import ./board { Board, ending_covers }
+import ./board { Board }
 import ./fields { Mistake, field }
 import ./styles
+import ./wording { ending_covers, lane_name }
 
 // What's been typed for one end of the trip.
 data End { date: Text = "", hour: Text = "" }
@@ -24,7 +25,7 @@ pub fn TripForm.new(person: PersonId) -> TripForm { TripForm { person } }
 // Returns true when the form is finished with.
 pub fn TripForm.show(edit self, edit state: Board) -> Bool {
   var is_done = false
-  ui.dialog("trip", "New trip for {state.lane_name(@person)}", width: :fixed(60), () => {
+  ui.dialog("trip", "New trip for {lane_name(state.house, @person)}", width: :fixed(60), () => {
     if field("Leave on", edit @from.date, "12 March 2027") { ui.focus("Leave at") }
     if field("Leave at", edit @from.hour, "a whole hour: 19:00 or 7pm") { ui.focus("Back on") }
     if field("Back on", edit @until.date, "14 March 2027") { ui.focus("Back at") }
@@ -48,7 +49,7 @@ pub fn TripForm.show(edit self, edit state: Board) -> Bool {
 fn TripForm.confirm(edit self, trip: Trip, edit state: Board) -> Bool {
   var is_added = false
   ui.dialog("add trip", "Add?", width: :fixed(64), gap: 1, () => {
-    ui.text("Add {state.lane_name(@person)}'s trip\n{trip.describe()}?")
+    ui.text("Add {lane_name(state.house, @person)}'s trip\n{trip.describe()}?")
     if @warning(trip, state) is some(warning) { ui.text(warning, style: styles.warning) }
     if ui.is_pressed(:char('y'), help: "add") {
       @add(trip, edit state)
@@ -103,5 +104,5 @@ fn TripForm.submit(edit self, edit state: Board) -> Bool {
 
 fn TripForm.add(self, trip: Trip, edit state: Board) {
   state.house.add_trip(@person, trip)
-  state.notice = "{state.lane_name(@person)} is away {trip.describe()}."
+  state.notice = "{lane_name(state.house, @person)} is away {trip.describe()}."
 }
