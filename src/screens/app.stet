@@ -111,7 +111,7 @@ fn App.show_dialog(edit self, today: Date, save_problem: Text?) {
 fn App.follow_up(edit self, person: PersonId, request: trip_list.Request) {
   @dialog = match request {
     :add => :trip(TripForm(person))
-    :remove(at) => :removal(:trip(person, at))
+    :remove(at) => :removal(Removal(:trip(person, at), @board.house))
     :close => none
   }
 }
@@ -136,7 +136,7 @@ fn App.board_keys(edit self, today: Date) {
 }
 
 fn App.card_keys(edit self, card: Card) {
-  if ui.is_pressed(:char('x')) { @dialog = :removal(:job(card)) }
+  if ui.is_pressed(:char('x')) { @dialog = :removal(Removal(:job(card), @board.house)) }
   if ui.is_pressed(:char('e')) { @dialog = :job(JobForm(:existing(card), @board)) }
   if ui.is_pressed(:char('p')) {
     @dialog = :job(JobForm(:nested(card.chore, :planning), @board))
@@ -152,5 +152,5 @@ fn App.person_keys(edit self, person: PersonId) {
   if ui.is_pressed(:char('r'), help: "rate") { @dialog = :ratings(Ratings(person, @board.house)) }
   if ui.is_pressed(:char('o')) { @dialog = :trips(TripList(person)) }
   if ui.is_pressed(:char('n')) { @dialog = :name(NameForm(person, @board)) }
-  if ui.is_pressed(:char('X')) { @dialog = :removal(:person(person)) }
+  if ui.is_pressed(:char('X')) { @dialog = :removal(Removal(:person(person), @board.house)) }
 }

@@ -1,52 +1,42 @@
 // Asks before a job, a person or a trip is removed, since that can't be undone.
-import extra/term_ui as ui
 import ../chores { Card }
+import ../household { Household }
 import ../people { PersonId }
 import ./board { Board }
-import ./styles
+import ./confirmation { Confirmation }
 import ./wording { ending_covers, lane_name }
 
-pub type Removal = job(Card) | person(PersonId) | trip(PersonId, Size)
+pub type Target = job(Card) | person(PersonId) | trip(PersonId, Size)
+
+pub type Removal { target: Target, warning: Text? = none }
+
+// Only a trip's removal says first how many covers it ends.
+pub fn Removal.new(target: Target, house: Household) -> Removal {
+  :trip(id, at) = target else return Removal { target }
+  Removal { target, warning: ending_covers(house, (edit after) => after.remove_trip(id, at)) }
+}
 
 // Returns true when the question has been answered.
 pub fn Removal.show(self, edit state: Board) -> Bool {
-  var is_done = false
-  ui.dialog("remove", "Remove?", gap: 1, () => {
-    ui.text(@question(state))
-    if @warning(state) is some(warning) { ui.text(warning, style: styles.warning) }
-    if ui.is_pressed(:char('y'), help: "remove") {
-      @carry_out(edit state)
-      is_done = true
-    }
-
-    if ui.is_pressed(:escape, help: "keep") or ui.is_pressed(:char('n')) { is_done = true }
-    ui.key_help()
-  })
-
-  is_done
+  answer = Confirmation.removal.ask(@question(state.house), @warning) else return false
+  if answer is :yes { @carry_out(edit state) }
+  true
 }
 
-fn Removal.question(self, state: Board) -> Text {
-  match self {
-    :person(id) =>
-      "Remove {lane_name(state.house, id)} and their ratings? Their chores become unclaimed."
-    :trip(id, at) =>
-      "Remove {lane_name(state.house, id)}'s trip {state.house.person(id).trips[at].describe()}?"
+fn Removal.question(self, house: Household) -> Text {
+  match @target {
+    :person(id) => "Remove {lane_name(house, id)} and their ratings? Their chores become unclaimed."
+    :trip(id, at) => "Remove {lane_name(house, id)}'s trip {house.person(id).trips[at].describe()}?"
     :job(card) => {
-      jobs = state.house.chore(card.chore).jobs
-      nested = if card.job == 0 and jobs.size > 1 { " and all that's under it" } else { "" }
-      "Remove {jobs[card.job].label()}{nested}?"
+      has_nested = card.job == 0 and house.chore(card.chore).jobs.size > 1
+      nested = if has_nested { " and all that's under it" } else { "" }
+      "Remove {house.job_at(card).label()}{nested}?"
     }
   }
 }
 
-fn Removal.warning(self, state: Board) -> Text? {
-  :trip(id, at) = self else return none
-  ending_covers(state.house, (edit house) => house.remove_trip(id, at))
-}
-
 fn Removal.carry_out(self, edit state: Board) {
-  match self {
+  match @target {
     :person(id) => {
       state.house.remove_person(id)
       state.select_lane(none)

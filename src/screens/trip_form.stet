@@ -4,6 +4,7 @@ import ../people { PersonId }
 import ../schedule_text
 import ../trips { DatedHour, Trip }
 import ./board { Board }
+import ./confirmation { Confirmation }
 import ./fields { Mistake, field }
 import ./styles
 import ./wording { ending_covers, lane_name }
@@ -11,13 +12,15 @@ import ./wording { ending_covers, lane_name }
 // What's been typed for one end of the trip.
 data End { date: Text = "", hour: Text = "" }
 
+// A trip that would end covers, and is waiting for a yes.
+data Unconfirmed { trip: Trip, warning: Text }
+
 pub type TripForm {
   person: PersonId,
   from: End = End {},
   until: End = End {},
   problem: Text = "",
-  // A trip that would end covers waits here for a yes.
-  unconfirmed: Trip? = none,
+  unconfirmed: Unconfirmed? = none,
 }
 
 pub fn TripForm.new(person: PersonId) -> TripForm { TripForm { person } }
@@ -42,29 +45,15 @@ pub fn TripForm.show(edit self, edit state: Board) -> Bool {
     ui.key_help()
   })
 
-  if @unconfirmed is some(trip) { @confirm(trip, edit state) } else { is_done }
+  if @unconfirmed is some(waiting) { @confirm(waiting, edit state) } else { is_done }
 }
 
 // Asks on top of the form, which stays as it was typed. Returns true once the trip has been added.
-fn TripForm.confirm(edit self, trip: Trip, edit state: Board) -> Bool {
-  var is_added = false
-  ui.dialog("add trip", "Add?", width: :fixed(64), gap: 1, () => {
-    ui.text("Add {lane_name(state.house, @person)}'s trip\n{trip.describe()}?")
-    if @warning(trip, state) is some(warning) { ui.text(warning, style: styles.warning) }
-    if ui.is_pressed(:char('y'), help: "add") {
-      @add(trip, edit state)
-      is_added = true
-    }
-
-    if ui.is_pressed(:escape, help: "back") or ui.is_pressed(:char('n')) { @unconfirmed = none }
-    ui.key_help()
-  })
-
-  is_added
-}
-
-fn TripForm.warning(self, trip: Trip, state: Board) -> Text? {
-  ending_covers(state.house, (edit house) => house.add_trip(@person, trip))
+fn TripForm.confirm(edit self, waiting: Unconfirmed, edit state: Board) -> Bool {
+  question = "Add {lane_name(state.house, @person)}'s trip\n{waiting.trip.describe()}?"
+  answer = Confirmation.addition.ask(question, waiting.warning) else return false
+  if answer is :yes { @add(waiting.trip, edit state) } else { @unconfirmed = none }
+  answer is :yes
 }
 
 fn End.parse(self, date_field: Str, hour_field: Str) -> DatedHour {
@@ -93,8 +82,8 @@ fn TripForm.submit(edit self, edit state: Board) -> Bool {
   }
 
   trip = Trip { from, until }
-  if @warning(trip, state) is not none {
-    (@unconfirmed, @problem) = (trip, "")
+  if ending_covers(state.house, (edit after) => after.add_trip(@person, trip)) is some(warning) {
+    (@unconfirmed, @problem) = (Unconfirmed { trip, warning }, "")
     return false
   }
 
