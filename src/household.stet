@@ -171,6 +171,20 @@ pub fn may_cover(
     and person.is_in(job.schedule, turn.day)
 }
 
+// Returns the covers that a change ended. One that it gave to someone else hasn't ended.
+pub fn ended_covers(before: Household, after: Household) -> Map<Turn, PersonId> {
+  claim every turn: Turn {
+    result.get(turn) == if after.covers.has(turn) { none } else { before.covers.get(turn) }
+  }
+
+  var ended = Map<Turn, PersonId>()
+  for turn, coverer in before.covers {
+    if not after.covers.has(turn) { ended[turn] = coverer }
+  }
+
+  ended
+}
+
 // Each change below says what it does, and uses these to say what it leaves alone.
 spec fn keeps_other_people(before: Household, after: Household, id: PersonId) -> Bool {
   every other: PersonId {

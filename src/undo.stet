@@ -22,9 +22,8 @@ pub fn Undo.new(moved: [ChoreId], before: Household, after: Household) -> Undo {
     result.ended.get(turn) == if after.covers.has(turn) { none } else { before.covers.get(turn) }
   }
 
-  var ended = copy before.covers
-  ended.retain((turn, _) => not after.covers.has(turn))
-  Undo { origins: moved.map(chore => Placing { chore, owner: before.owners.get(chore) }), ended }
+  origins = moved.map(chore => Placing { chore, owner: before.owners.get(chore) })
+  Undo { origins, ended: household.ended_covers(before, after) }
 }
 
 // A cover knows its job by position, so this has to follow each `Household.remove_job`.

@@ -38,7 +38,7 @@ pub data App {
   wants_to_quit: Bool = false,
 }
 
-pub fn App.new(take house: Household) -> App { App { board: Board { house } } }
+pub fn App.new(take house: Household) -> App { App { board: Board(house) } }
 
 pub fn App.show(edit self, today: Date, save_problem: Text?) {
   ui.intercept_keys(event => {
@@ -61,20 +61,12 @@ pub fn App.show(edit self, today: Date, save_problem: Text?) {
   })
 
   board_view.show(@board, today)
-
-  // An undo can both end covers and bring others back, so it counts for itself.
-  if @board.carried is none and ui.is_pressed(:char('u')) { @board.undo() }
-
-  covers_before = @board.house.covers.size
   if ui.is_pressed(:left) { @board.move_right(-1) }
   if ui.is_pressed(:right) { @board.move_right(1) }
   if @board.carried is none { @board_keys(today) } else { @carrying_keys() }
   if @dialog is none { ui.key_help() } else { ui.label("") }
   @show_dialog(today, save_problem)
   if save_problem is some(message) { @show_problem(message) }
-
-  // No other change both begins a cover and ends one, so this counts them for every screen.
-  @board.report_ended_covers(covers_before - @board.house.covers.size)
 }
 
 // A dialog may fill the screen, so the message then goes on top of it. The trades make room for it
@@ -125,6 +117,7 @@ fn App.board_keys(edit self, today: Date) {
   if ui.is_pressed(:up) { @board.move_down(-1) }
   if ui.is_pressed(:down) { @board.move_down(1) }
   if ui.is_pressed(:char(' '), help: "move") { @board.pick_up() }
+  if ui.is_pressed(:char('u')) { @board.undo() }
   if ui.is_pressed(:char('c'), help: "chore") { @dialog = :job(JobForm(:new_chore, @board)) }
   if ui.is_pressed(:char('a')) { @dialog = :name(NameForm(none, @board)) }
   if @board.current_lane().owner is some(person) { @person_keys(person) }

@@ -1,23 +1,28 @@
-// The household, and where the family is looking in it. board_view.stet draws this.
+// The household, where the family is looking in it, and what their last change did. board_view.stet
+// draws this.
 import ../chores { Card, Chore, ChoreId, fits }
 import ../household { Household, Lane }
 import ../people { PersonId }
-import ../undo { Undo }
+import ../trades { Trade }
+import ../undo { Placing, Undo }
 import ../week { Hour }
-import ./wording { obstacle_text, placings_text }
+import ./wording { obstacle_text, placings_text, unclaimed_by_new_time }
 
-pub data Board {
-  house: Household,
+pub type Board {
+  // A change that can end a cover goes through `change`, which reports it.
+  pub house: Household,
   // The cursor, as a position in the household's lanes, and one in that lane's cards.
-  lane: Size = 0,
-  row: Size = 0,
+  pub readonly lane: Size = 0,
+  pub readonly row: Size = 0,
   // A chore that has been picked up keeps its owner until it's put down.
-  carried: ChoreId? = none,
+  pub readonly carried: ChoreId? = none,
   // The last move or trade, until it's undone.
   last_move: Undo? = none,
   // What came of the last key.
-  notice: Text = "",
+  pub notice: Text = "",
 }
+
+pub fn Board.new(take house: Household) -> Board { Board { house } }
 
 pub fn Board.current_lane(self) -> Lane { @house.lanes()[@lane] }
 
@@ -68,20 +73,51 @@ pub fn Board.put_back(edit self) {
   if @carried.take() is some(chore) { @select(Card { chore, job: 0 }) }
 }
 
+// Makes a change, and shows the notice followed by how many covers it ended, if any.
+pub fn Board.change(edit self, notice: Str, make: fn(edit Household)) {
+  var after = copy @house
+  make(edit after)
+  @change_to(after, notice)
+}
+
+fn Board.change_to(edit self, take after: Household, notice: Str) {
+  claim identical(@house, old after)
+
+  count = household.ended_covers(@house, after).size
+  (@house, @notice) = (after, notice)
+  if count == 0 { return }
+  if not @notice.is_empty() { @notice.add(" ") }
+  @notice.add("{count.with_noun("cover", "covers")} ended.")
+}
+
+// The same, for a move or a trade, which becomes the thing to undo.
+fn Board.move_chores(edit self, moved: [ChoreId], take after: Household, notice: Str = "") {
+  @last_move = Undo(moved, @house, after)
+  @change_to(after, notice)
+}
+
 pub fn Board.put_down(edit self) {
   chore = @carried else return
   taker = @current_lane().owner
   if taker == @house.owners.get(chore) { return @put_back() }
 
-  before = @house
+  var after = copy @house
   if taker is some(person) {
-    @house.give(chore, person) catch _ { panic("a chore is carried only to someone who's home") }
+    after.give(chore, person) catch _ { panic("a chore is carried only to someone who's home") }
   } else {
-    @house.unclaim(chore)
+    after.unclaim(chore)
   }
 
-  @last_move = Undo([chore], before, @house)
+  @move_chores([chore], after)
   @put_back()
+}
+
+pub fn Board.make_trade(edit self, trade: Trade) {
+  after = trade.outcome(@house) else panic("a trade is made only while it's suggested")
+  placings = trade.handovers.map(each => Placing { chore: each.chore, owner: each.to })
+  notice = "Traded: {placings_text(@house, placings)}."
+  @move_chores(placings.map(each => each.chore), after, notice)
+  @move_down(0)
 }
 
 // An undo that's refused is kept, since what's in its way may yet be changed.
@@ -103,35 +139,25 @@ pub fn Board.undo(edit self) {
     return
   }
 
-  @notice = "Undone: {placings_text(@house, last.origins)}."
-  @report_ended_covers(@house.covers.count((turn, _) => not after.covers.has(turn)))
-  (@house, @last_move) = (after, none)
+  @change_to(after, "Undone: {placings_text(@house, last.origins)}.")
+  @last_move = none
   @move_down(0)
 }
 
 // Replaces the card's chore and selects the card, which may now be unclaimed.
-pub fn Board.update_chore(edit self, card: Card, take chore: Chore) {
-  if @house.owners.get(card.chore) is some(id) {
-    owner = @house.person(id)
-    if chore.first_hour_away(owner.home) is some(hour) {
-      @notice =
-        "{chore.title()} is now unclaimed, since {owner.name} is away {week.hour_text(hour)}."
-    }
-  }
-
-  @house.update_chore(card.chore, chore)
+pub fn Board.update_chore(edit self, card: Card, chore: Chore) {
+  notice = unclaimed_by_new_time(@house, card.chore, chore) else ""
+  @change(notice, (edit house) => house.update_chore(card.chore, chore))
   @select(card)
 }
 
 // Removes some planning or shopping, and selects the job above it.
 pub fn Board.remove_job(edit self, card: Card) {
+  // Only this much is counted. The later jobs' covers then move up, which would look like ending.
+  covered = @house.covers.keys().filter(turn => turn.card() == card)
+  @change("", (edit house) => for turn in covered { house.clear_cover(turn) })
+
   @house.remove_job(card)
   if edit @last_move is some(last) { last.remove_job(card) }
   @select(Card { ..card, job: card.job - 1 })
-}
-
-pub fn Board.report_ended_covers(edit self, count: Int) {
-  if count <= 0 { return }
-  if not @notice.is_empty() { @notice.add(" ") }
-  @notice.add("{count.with_noun("cover", "covers")} ended.")
 }

@@ -27,9 +27,9 @@ pub fn HoursForm.show(edit self, edit state: Board) -> Bool {
 
     @editing_keys()
     if ui.is_pressed(:enter, help: "save") {
-      state.house.set_hours(@person, @home)
+      notice = if missed.is_empty() { "" } else { "Now unclaimed: {missed}." }
+      state.change(notice, (edit house) => house.set_hours(@person, @home))
       state.select_lane(@person)
-      if not missed.is_empty() { state.notice = "Now unclaimed: {missed}." }
       is_done = true
     }
 

@@ -7,11 +7,10 @@ import ../overlaps
 import ../people { PersonId }
 import ../search
 import ../trades { Trade }
-import ../undo { Placing, Undo }
 import ./board { Board }
 import ./offer_layout { Row, Share }
 import ./styles
-import ./wording { chore_name, missed_turns, placings_text }
+import ./wording { chore_name, missed_turns }
 
 const scrollbar_width = 1
 
@@ -33,7 +32,7 @@ pub fn Offers.show(edit self, edit state: Board, today: Date, save_problem: Text
     }))
 
     if not @suggested.is_empty() and ui.is_pressed(:enter, help: "we agree, so make this trade") {
-      make_trade(@suggested[@selected], edit state)
+      state.make_trade(@suggested[@selected])
       is_done = true
     }
 
@@ -81,15 +80,6 @@ fn show_row(row: Row) { ui.styled_text(row, wraps: false) }
 
 fn outcome(trade: Trade, house: Household) -> Household {
   trade.outcome(house) else panic("nothing changes while the trades are shown")
-}
-
-fn make_trade(trade: Trade, edit state: Board) {
-  after = outcome(trade, state.house)
-  state.last_move = Undo(trade.handovers.map(each => each.chore), state.house, after)
-  state.house = after
-  state.move_down(0)
-  placings = trade.handovers.map(each => Placing { chore: each.chore, owner: each.to })
-  state.notice = "Traded: {placings_text(state.house, placings)}."
 }
 
 fn Offers.offer_rows(self, at: Size, house: Household, today: Date, width: Size) -> List<Row> {

@@ -58,7 +58,7 @@ test "no shared screen tells how much someone would gain" {
 // Draws the dialog without the board, whose loads would show around it.
 fn offer_screen(trade: Trade, house: Household) -> tui.Frame {
   var session = ui.Session.new((200, 20)), offers = Offers { suggested: [trade] }
-  var state = Board { house }
+  var state = Board(house)
   session.render((edit provider) => with ui.View = edit provider {
     _ = offers.show(edit state, march_date(1))
   })

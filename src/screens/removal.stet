@@ -38,15 +38,15 @@ fn Removal.question(self, house: Household) -> Text {
 fn Removal.carry_out(self, edit state: Board) {
   match @target {
     :person(id) => {
-      state.house.remove_person(id)
+      state.change("", (edit house) => house.remove_person(id))
       state.select_lane(none)
     }
     :trip(id, at) => {
-      state.house.remove_trip(id, at)
-      state.notice = "Removed {lane_name(state.house, id)}'s trip."
+      notice = "Removed {lane_name(state.house, id)}'s trip."
+      state.change(notice, (edit house) => house.remove_trip(id, at))
     }
     :job(card) if card.job == 0 => {
-      state.house.remove_chore(card.chore)
+      state.change("", (edit house) => house.remove_chore(card.chore))
       state.move_down(0)
     }
     :job(card) => state.remove_job(card)

@@ -92,6 +92,6 @@ fn TripForm.submit(edit self, edit state: Board) -> Bool {
 }
 
 fn TripForm.add(self, trip: Trip, edit state: Board) {
-  state.house.add_trip(@person, trip)
-  state.notice = "{lane_name(state.house, @person)} is away {trip.describe()}."
+  notice = "{lane_name(state.house, @person)} is away {trip.describe()}."
+  state.change(notice, (edit house) => house.add_trip(@person, trip))
 }

@@ -52,15 +52,15 @@ pub fn WeekSheet.show(edit self, edit state: Board, today: Date, edit week_to_sa
     ui.key_help()
   })
 
-  @show_question(edit state.house)
+  @show_question(edit state)
   is_done
 }
 
-fn WeekSheet.show_question(edit self, edit house: Household) {
+fn WeekSheet.show_question(edit self, edit state: Board) {
   edit open = @question else return
   is_answered = match edit open {
-    :picker(picker) => picker.show(edit house)
-    :proposed(cover) => cover.show(edit house)
+    :picker(picker) => picker.show(edit state)
+    :proposed(cover) => cover.show(edit state.house)
   }
 
   if is_answered { @question = none }

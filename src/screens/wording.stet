@@ -1,7 +1,7 @@
 // The names and sentences that describe the household on the screens.
 import time { Date }
 import unicode
-import ../chores { ChoreId }
+import ../chores { Chore, ChoreId }
 import ../household { Household }
 import ../people { PersonId }
 import ../schedule_text
@@ -33,11 +33,18 @@ pub fn missed_turns(house: Household, id: ChoreId, taker: PersonId, today: Date)
   "{person.name} would miss {count.with_noun("turn", "turns")} of {chore_name(house, id)}, from today on."
 }
 
+// Says why a chore would lose its owner by being changed to this, if it would.
+pub fn unclaimed_by_new_time(house: Household, id: ChoreId, changed: Chore) -> Text? {
+  owner = house.person(try house.owners.get(id))
+  hour = try changed.first_hour_away(owner.home)
+  "{changed.title()} is now unclaimed, since {owner.name} is away {week.hour_text(hour)}."
+}
+
 // Tries a change on a copy of the household, and says how many covers it ends, if it ends any.
 pub fn ending_covers(house: Household, change: fn(edit Household)) -> Text? {
   var after = copy house
   change(edit after)
-  count = house.covers.size - after.covers.size
+  count = household.ended_covers(house, after).size
   if count == 0 { none } else { "This ends {count.with_noun("cover", "covers")}." }
 }
 
