@@ -12,6 +12,7 @@ import extra/term_ui as ui
 import ./folder
 import ./household { Household }
 import ./sample
+import ./saver { Saver }
 import ./screens/app { App }
 import ./week_list
 
@@ -38,63 +39,11 @@ claim never uses files except [files.read, folder.lock, folder.save, folder.save
 
 type Failure { message: LogLine }
 
-data Replaced {}
+type State { screen: App, saver: Saver }
 
-Replaced is Shown {
-  fn text(self) -> LogLine {
-    "{folder.file_name} has changed since it was read. To keep this board, move that file away"
-  }
-}
+fn State.needs_save(self) -> Bool { @saver.needs_save(@screen.board.house) }
 
-type State {
-  screen: App,
-  // The household that was last read or saved, and the last that a save was begun with.
-  saved: Household,
-  attempted: Household? = none,
-  save_problem: Text? = none,
-}
-
-// A save that failed may still have replaced the file, so `saved` can't be trusted after one.
-fn State.needs_save(self) -> Bool { @screen.board.house != @saved or @save_problem is not none }
-
-// Checks the file even if nothing has changed, and writes it if it's missing or out of date.
-fn State.save(edit self, path: Path) {
-  // The file is replaced only if it's just been found missing, or as this copy may have left it.
-  claim before folder.save(target, _) {
-    last folder.load(target) returned found
-      and (found is none or found == old @saved or found == old @attempted)
-  }
-
-  // It succeeds only if this board would open next. With no file, an empty board opens.
-  claim identical(@screen, old @screen)
-  claim if succeeds {
-    if folder.save called {
-      last folder.save(_, house) returned _ and house == @screen.board.house
-    } else {
-      last folder.load(_) returned found and @screen.board.house == (found else Household())
-    }
-  }
-
-  // The lock doesn't keep the file from being deleted, or a backup from being put back.
-  found = folder.load(path) catch folder.Unreadable(_) { fail Replaced {} }
-  if found is some(house) {
-    if house != @saved and house != @attempted { fail Replaced {} }
-    @saved = house
-  }
-
-  needs_writing = if found is none { @screen.board.house != Household() } else { @needs_save() }
-  if needs_writing {
-    @attempted = @screen.board.house
-    folder.save(path, @screen.board.house)
-  }
-
-  @saved = @screen.board.house
-  @save_problem = none
-}
-
-fn State.try_to_save(edit self, path: Path) {
-  @save(path) catch e { @save_problem = "{e}" }
-}
+fn State.try_to_save(edit self, path: Path) { @saver.try_to_save(path, @screen.board.house) }
 
 fn State.save_list(edit self, path: Path, monday: Date) {
   folder.save_list(path, monday, week_list.text(@screen.board.house, monday)) catch e {
@@ -115,17 +64,31 @@ fn erase_screen() {
   ScreenIo.write(codes)
 }
 
-// A save that fails is tried again, and until one works, q doesn't throw the changes away.
-fn State.show(edit self, path: Path, today: Date) {
-  claim before ui.quit() { last State.save returned _ }
+// A save that fails is tried again.
+fn State.save_when_due(edit self, path: Path) {
+  delay = if @saver.problem is none { save_delay } else { retry_delay }
+  if @needs_save() and ui.every("save", delay) { @try_to_save(path) }
+}
 
-  problem = @save_problem.map(reason => "Not saved: {reason}. Still trying. Ctrl-C quits anyway.")
+// Until a save works, q doesn't throw the changes away.
+fn State.quit_if_saved(edit self, path: Path) {
+  claim before ui.quit() {
+    last Saver.save(_, _, house) returned _ and house == old @screen.board.house
+  }
+
+  @try_to_save(path)
+  if @saver.problem is none { ui.quit() }
+}
+
+fn State.show(edit self, path: Path, today: Date) {
+  claim before ui.quit() { last Saver.save returned _ }
+
+  problem = @saver.problem.map(reason => "Not saved: {reason}. Still trying. Ctrl-C quits anyway.")
   @screen.show(today, problem)
   if @screen.week_to_save.take() is some(monday) { @save_list(path, monday) }
 
   is_quitting = replace(edit @screen.wants_to_quit, false)
-  delay = if @save_problem is none { save_delay } else { retry_delay }
-  if is_quitting or (@needs_save() and ui.every("save", delay)) { @try_to_save(path) }
+  if is_quitting { @quit_if_saved(path) } else { @save_when_due(path) }
 
   // After Ctrl-Z no timer runs, and after Ctrl-C a second one would end the program at once.
   ui.intercept_keys(event => {
@@ -137,8 +100,6 @@ fn State.show(edit self, path: Path, today: Date) {
 
     false
   })
-
-  if is_quitting and @save_problem is none { ui.quit() }
 }
 
 fn run_on_terminal(edit state: State, path: Path) -> ui.Ending {
@@ -176,11 +137,11 @@ fn run(path: Path, wants_sample: Bool) -> ui.Ending {
   saved = found else Household()
   var state = State {
     screen: App(if wants_sample and found is none { sample.family() } else { saved }),
-    saved,
+    saver: Saver(saved),
   }
 
   ending = run_on_terminal(edit state, path)
-  state.save(path) catch e {
+  state.saver.save(path, state.screen.board.house) catch e {
     fail Failure { message: "the last changes weren't saved: {e}" }
   }
 

@@ -2,7 +2,6 @@
 import sockets { FakeSignals }
 import system { FakeDisk, FakeEnv, FakeLog, FakeStdin, FakeStdout }
 import unix { FakeTerminal }
-import ./fixtures { person }
 import ./screens/driver { ctrl_c, escape, right }
 
 with Env = FakeEnv { vars: Map(), arguments: ["home", "--sample"] },
@@ -72,34 +71,6 @@ test "a household that's damaged or out of reach isn't replaced by the sample" {
   Stdin.after(1s, "q")
   expect main() == 1 and Fs.files["home/household.dat"] == before
   expect Log.lines.any(line => line.contains(if is_damaged { "is damaged" } else { "can't read" }))
-}
-
-test "whichever step of a save fails, the file ends up as the board is" {
-  io.make_folders("home")
-  folder.save("home", sample.family())
-  var state = State { screen: App(Household()), saved: sample.family() }
-  Fs.failing_changes = [each(0..8)]
-  state.save("home") catch e { state.save_problem = "{e}" }
-
-  // The change is taken back, though the save that failed may have replaced the file.
-  state.screen.board.house = sample.family()
-  Fs.failing_changes = []
-  state.save("home")
-  expect folder.load("home") == sample.family()
-}
-
-test "saves that failed partway aren't taken for someone else's" {
-  io.make_folders("home")
-  var state = State { screen: App(Household()), saved: Household() }
-  for name in ["Ravi", "Padma", "Arjun"] {
-    _ = state.screen.board.house.add_person(person(name))
-    Fs.failing_changes = [each(0..8)]
-    state.try_to_save("home")
-  }
-
-  Fs.failing_changes = []
-  state.save("home")
-  expect folder.load("home") is some(house) and house.people.size == 3
 }
 
 test "on a full disk, q doesn't quit, and Ctrl-C reports the loss" {
