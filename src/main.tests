@@ -1,8 +1,10 @@
 // These tests run the real main on a fake terminal. Time is simulated, so waiting takes no time.
 import sockets { FakeSignals }
 import system { FakeDisk, FakeEnv, FakeLog, FakeStdin, FakeStdout }
+import time
 import unix { FakeTerminal }
 import ./screens/driver { ctrl_c, escape, right }
+import ./week_list
 
 with Env = FakeEnv { vars: Map(), arguments: ["home", "--sample"] },
   Fs, Disk, FileInfo, FileControl = FakeDisk.new(),

@@ -33,20 +33,22 @@ pub type Dialog =
 pub data App {
   board: Board,
   dialog: Dialog? = none,
-  // The screens use no files, so they leave these two requests for main to carry out.
+  // The screens use no files, so they leave these two requests for session.stet to carry out.
   week_to_save: Date? = none,
   wants_to_quit: Bool = false,
 }
 
 pub fn App.new(take house: Household) -> App { App { board: Board(house) } }
 
+// session.stet calls this at Ctrl-Z. It closes the form for the ratings' PIN too.
+pub fn App.close_ratings(edit self) {
+  if @dialog is some(:ratings(_)) { @dialog = none }
+}
+
 pub fn App.show(edit self, today: Date, save_problem: Text?) {
-  ui.intercept_keys(event => {
+  ui.intercept_keys(_ => {
     // A notice stays until the next key.
     @board.notice.clear()
-
-    // Ctrl-Z goes on to suspend the program, and whoever resumes it may be someone else.
-    if event is :key(:char('z'), :ctrl) and @dialog is some(:ratings(_)) { @dialog = none }
     false
   })
 
