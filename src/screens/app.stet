@@ -67,21 +67,20 @@ pub fn App.show(edit self, today: Date, save_problem: Text?) {
   if ui.is_pressed(:right) { @board.move_right(1) }
   if @board.carried is none { @board_keys(today) } else { @carrying_keys() }
   if @dialog is none { ui.key_help() } else { ui.label("") }
-  @show_dialog(today, save_problem)
-  if save_problem is some(message) { @show_problem(message) }
+
+  var problem_to_show = save_problem
+  @show_dialog(today, edit problem_to_show)
+  if problem_to_show is some(message) { @show_problem(message) }
 }
 
-// A dialog may fill the screen, so the message then goes on top of it. The trades make room for it
-// instead, since it mustn't hide a warning.
+// A dialog may fill the screen, so the message then goes on top of it.
 fn App.show_problem(self, message: Str) {
-  match @dialog {
-    none => ui.text(message, style: styles.problem)
-    some(:offers(_)) => {}
-    else => ui.overlay(:bottom_left, width: :fill, () => ui.text(message, style: styles.problem))
-  }
+  if @dialog is none { return ui.text(message, style: styles.problem) }
+  ui.overlay(:bottom_left, width: :fill, () => ui.text(message, style: styles.problem))
 }
 
-fn App.show_dialog(edit self, today: Date, save_problem: Text?) {
+// A dialog that makes room for a failed save's message takes it, and shows it itself.
+fn App.show_dialog(edit self, today: Date, edit problem_to_show: Text?) {
   edit open = @dialog else return
   is_done = match edit open {
     :job(form) => form.show(edit @board)
@@ -94,7 +93,7 @@ fn App.show_dialog(edit self, today: Date, save_problem: Text?) {
     :trip(form) => form.show(edit @board)
     :removal(question) => question.show(edit @board)
     :ratings(screen) => screen.show(edit @board.house)
-    :offers(screen) => screen.show(edit @board, today, save_problem)
+    :offers(screen) => screen.show(edit @board, today, problem_to_show.take())
     :week(sheet) => sheet.show(edit @board, today, edit @week_to_save)
     :help => help.show()
   }

@@ -19,8 +19,9 @@ pub type Offers { suggested: List<Trade>, selected: Size = 0, page: Size = 0 }
 
 pub fn Offers.new(house: Household) -> Offers { Offers { suggested: search.suggest(house) } }
 
-// Returns true when the screen is finished with.
-pub fn Offers.show(edit self, edit state: Board, today: Date, save_problem: Text? = none) -> Bool {
+// Returns true when the screen is finished with. A failed save's message goes below the trades,
+// since on top of them it could hide a warning.
+pub fn Offers.show(edit self, edit state: Board, today: Date, save_problem: Text?) -> Bool {
   var is_done = false
   ui.dialog("trades", "Trades that leave nobody worse off", width: :fill, height: :fill, () => {
     ui.with_size((_, rows) => ui.column(height: :fill, () => {

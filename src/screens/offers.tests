@@ -60,7 +60,7 @@ fn offer_screen(trade: Trade, house: Household) -> tui.Frame {
   var session = ui.Session.new((200, 20)), offers = Offers { suggested: [trade] }
   var state = Board(house)
   session.render((edit provider) => with ui.View = edit provider {
-    _ = offers.show(edit state, march_date(1))
+    _ = offers.show(edit state, march_date(1), save_problem: none)
   })
 }
 
