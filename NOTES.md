@@ -47,8 +47,8 @@ These are the rules that neither SPEC.md nor README.md gives.
 ### Trades
 - A suggested trade moves two or three chores, and never an unclaimed one. The list has each chore's
   best trade, by the total that it takes off the loads, with the best first.
-- A trade says whose load gets lighter, but not by how much. It warns of each other job that a job it
-  moves would overlap, by the board's rule for `!`.
+- A trade says whose load gets lighter, but not by how much. It warns of each other job that a job
+  it moves would overlap, by the board's rule for `!`.
 - Enter makes a trade from any of its pages. A word is split only if it's wider than the list.
 
 ### Trips and weeks
@@ -70,13 +70,13 @@ These are the rules that neither SPEC.md nor README.md gives.
   week's load, among those who are in, have rated the job and have no overlapping turn in any week.
   Earlier proposals count, and ties go by lane order.
 - A cover stays when its chore changes lanes, or its job changes its name or time. It ends if its
-  turn no longer exists, or if the coverer becomes the owner, is removed or is no longer in. Removing
-  a trip ends the covers of its person's own turns that it touched, if they're now in. The screen
-  says how many covers a change ended, if any, and past ones end like any others.
+  turn no longer exists, or if the coverer becomes the owner, is removed or is no longer in.
+  Removing a trip ends the covers of its person's own turns that it touched, if they're now in. The
+  screen says how many covers a change ended, if any, and past ones end like any others.
 
 ### Undo
-- `u` doesn't ask first, and does nothing while a chore is being carried. Putting a chore down in its
-  own lane, or back with Escape, isn't a move.
+- `u` doesn't ask first, and does nothing while a chore is being carried. Putting a chore down in
+  its own lane, or back with Escape, isn't a move.
 - An undo that was refused works again once the usual hours or times fit, and a trip doesn't stop
   one. A chore that has since become unclaimed goes back too.
 - An undo brings back each cover that the move or trade ended, even if the trip that it was chosen
@@ -86,14 +86,13 @@ These are the rules that neither SPEC.md nor README.md gives.
 
 ### Saving
 - A change is saved straight after it's drawn, and before Ctrl-C or Ctrl-Z takes effect. A save that
-  fails is shown and tried again. Until it works, `q` doesn't quit, but Ctrl-C does, and says that
-  the last changes weren't saved.
+  fails is shown and tried again. Until it works, `q` doesn't quit, but Ctrl-C exits with 1, and
+  says that the last changes weren't saved.
 - Every save checks household.dat first, and so does quitting, even with nothing to save. A missing
   file is saved again, unless the board has nothing entered. A damaged or different one is left
   alone, and saving fails until it's moved away. If the whole folder was removed, it isn't made
   again, even by `q`, and saving fails until it's back.
 - One copy of the program can have a folder open at a time, and `--sample` never replaces a saved
   household.
-- A board from an earlier version opens with no trips or covers if it had none, and unchecked if it
-  had no checksum. Its next change gives it a checksum, and versions from before trips can't open it
-  after that.
+- A board from an earlier version still opens. Its next change gives it a checksum, and versions
+  from before there were trips can't open it after that.
